@@ -2,9 +2,12 @@
 //
 // Plans how to move and buy a district's textbooks so that each class has a single edition.
 import cli
+import glue
 import io
 import system
+import ./district
 import ./inventory
+import ./old_module
 
 // Plans how to move and buy textbooks so that each class has a single edition.
 data Options { file: cli.File }
@@ -15,20 +18,39 @@ table Trouble  | exit_code: u8 {
   bad_district | 1
   unreadable   | 2
   output_lost  | 3
+  old_module   | 4
 }
 
 type Failure { trouble: Trouble, message: Text }
+
+fn report_on(source: [u8]) -> Text {
+  surveyed = district.survey(inventory.read(source))
+  "{surveyed.schools.size} schools\n"
+}
 
 fn run(options: Options) {
   source = io.read(options.file.path()) catch e {
     fail Failure { trouble: :unreadable, message: "{e}" }
   }
 
-  listed = inventory.read(source) catch e {
-    fail Failure { trouble: :bad_district, message: "{options.file}: {e.message}" }
+  output = report_on(source) catch e {
+    fail match e {
+      inventory.Mistake(mistake) => Failure {
+        trouble: :bad_district,
+        message: "{options.file}: {mistake.message}",
+      }
+      glue.LibraryError(error) => Failure {
+        trouble: :old_module,
+        message: "the old module failed: {error.message}",
+      }
+      old_module.WrongAnswer(wrong) => Failure {
+        trouble: :old_module,
+        message: "the old module is wrong: {wrong.what}",
+      }
+    }
   }
 
-  io.write_stdout("{listed.schools.size} schools\n") catch e {
+  io.write_stdout(output) catch e {
     fail Failure { trouble: :output_lost, message: "the output is incomplete: {e}" }
   }
 }

@@ -1,0 +1,1 @@
+# files: old/textbooks.py

@@ -1,0 +1,101 @@
+// The facts that a plan is made from and judged by. Schools, editions and classes are known by
+// their positions in the district's lists, and money is in cents.
+import ./inventory { Inventory, Mistake, Students }
+import ./old_module { OldModule, WrongAnswer }
+
+pub data Edition { name: Text, price: Size }
+pub data Class { name: Text, school: Size, students: Students, accepts: List<Size> }
+
+pub data District {
+  schools: List<Text>,
+  editions: List<Edition>,
+  classes: List<Class>,
+  owned: List<List<Size>>,            // by school and then by edition, in any condition
+  usable: List<List<Size>>,           // by school and then by edition
+  transfer_prices: List<List<Size>>,  // for one copy, by sender and then by receiver
+}
+  where is_grid(owned, schools.size, editions.size),
+    is_grid(usable, schools.size, editions.size),
+    is_grid(transfer_prices, schools.size, schools.size),
+    is_within(usable, owned),
+    classes.all(class => class.school < schools.size and not class.accepts.is_empty()),
+    classes.all(class => class.accepts.all(edition => edition < editions.size))
+
+fn is_grid(grid: [List<Size>], rows: Size, columns: Size) -> Bool {
+  grid.size == rows and grid.all(row => row.size == columns)
+}
+
+fn is_within(parts: [List<Size>], wholes: [List<Size>]) -> Bool {
+  parts.size == wholes.size and every row in 0..parts.size {
+    parts[row].size == wholes[row].size
+      and every column in 0..parts[row].size { parts[row][column] <= wholes[row][column] }
+  }
+}
+
+// Has the old module count the usable copies and price the transfers.
+pub fn survey(listed: Inventory) -> District {
+  schools = listed.schools.map(school => Text(school.name))
+  editions =
+    listed.editions.map(edition => Edition { name: edition.name, price: edition.price.units })
+  owned = listed.schools.map(school => editions.map(edition => copies_owned(school, edition.name)))
+
+  usable = OldModule.count_usable(listed)
+  if not is_within(usable, owned) {
+    fail WrongAnswer { what: "its count of usable copies doesn't fit the books that are owned" }
+  }
+
+  transfer_prices = OldModule.price_transfers(listed)
+  if not is_grid(transfer_prices, schools.size, schools.size) {
+    fail WrongAnswer { what: "it didn't give one price for each pair of schools" }
+  }
+
+  classes = classes_of(listed)
+  district = District { schools, editions, classes, owned, usable, transfer_prices }
+  if not district.can_be_added_up() {
+    fail Mistake { message: "the prices are too high to add up exactly for so many students" }
+  }
+
+  district
+}
+
+fn copies_owned(school: inventory.School, edition: Str) -> Size {
+  school.books.sum(stack => if stack.edition == edition { stack.copies } else { 0 })
+}
+
+fn classes_of(listed: Inventory) -> List<Class> {
+  var classes = List<Class>()
+  for school, listed_school in listed.schools {
+    for class in listed_school.classes {
+      var accepts = List<Size>()
+      for name in class.accepts {
+        edition = listed.editions.find_where(each => each.name == name)
+          else panic("inventory.read only allows listed editions")
+        accepts.push_unique(edition)
+      }
+
+      classes.push(Class { name: class.name, school, students: class.students, accepts })
+    }
+  }
+
+  classes
+}
+
+pub fn District.students(self) -> Int { @classes.sum(class => class.students) }
+
+// The most that one copy can cost to buy or to send.
+fn District.highest_price(self) -> Int {
+  var highest = 0
+  for edition in @editions { highest = max(highest, edition.price) }
+  for row in @transfer_prices {
+    for price in row { highest = max(highest, price) }
+  }
+
+  highest
+}
+
+// The search multiplies a plan's cost by the number of students to break ties, and adds a few such
+// totals together.
+fn District.can_be_added_up(self) -> Bool {
+  scale = @students() + 1
+  @highest_price() < (1 << 60) / scale / scale
+}

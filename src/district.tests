@@ -1,0 +1,40 @@
+// These tests call the real Python, except where `answer_next` stands in for it.
+const riverside: [u8] = embed "../examples/riverside.json"
+
+test "the old module counts worn copies, but not damaged ones" {
+  district = survey(inventory.read(riverside))
+  expect district.owned == [[34, 27, 0], [20, 18, 9], [6, 14, 19]]
+  expect district.usable == [[34, 22, 0], [20, 18, 9], [6, 14, 19]]
+}
+
+test "the old module prices a transfer by the mile" {
+  // Adams is 4.97 miles from Baker and 7.10 from Carver, and those two are 6.55 miles apart.
+  expect survey(inventory.read(riverside)).transfer_prices
+    == [[0, 100, 126], [100, 0, 119], [126, 119, 0]]
+}
+
+test "classes and editions are numbered in the file's order" {
+  district = survey(inventory.read(riverside.replace(`["2022"]`, `["2022", "2011", "2022"]`)))
+  expect district.editions[1] == Edition { name: "2016", price: 6150 }
+  expect district.classes[2] == Class { name: "Fong", school: 1, students: 30, accepts: [2, 0] }
+}
+
+test "a count of more books than a school owns is refused" {
+  OldModule.count_usable.answer_next([[35, 22, 0], [20, 18, 9], [6, 14, 19]])
+  expect survey(inventory.read(riverside)) fails WrongAnswer { .. }
+}
+
+test "a count that leaves out a school is refused" {
+  OldModule.count_usable.answer_next([[34, 22, 0], [20, 18, 9]])
+  expect survey(inventory.read(riverside)) fails WrongAnswer { .. }
+}
+
+test "a missing price is refused" {
+  OldModule.price_transfers.answer_next([[0, 1, 1], [1, 0, 1], [1, 1]])
+  expect survey(inventory.read(riverside)) fails WrongAnswer { .. }
+}
+
+test "a district whose totals could overflow is refused" {
+  source = riverside.replace(": 28", ": 1000000000")
+  expect survey(inventory.read(source)) fails Mistake { .. }
+}
