@@ -1,0 +1,36 @@
+import ./samples { deliver, good_plan, two_schools }
+
+// The faults of the good plan, once its purchase is replaced.
+fn faults_with(replacement: [Delivery]) -> List<Fault> {
+  faults(two_schools(), good_plan()[..3] + replacement)
+}
+
+expect faults(two_schools(), good_plan()) == []
+expect faults(two_schools(), []) == [:short(0), :short(1)]
+expect cost(two_schools(), good_plan()) == Cost { shipping: 500, purchases: 9000 }
+
+test "one copy too few is a fault, and one too many isn't" {
+  expect faults_with([]) == [:short(1)]
+  expect faults_with([deliver(1, 1, :bought, 2)]) == []
+}
+
+test "a class can't mix editions, even if its teacher accepts both" {
+  expect faults_with([deliver(1, 1, :bought, 1), deliver(0, 1, :bought, 1)]) == [:mixed(0)]
+}
+
+test "a full set of an edition that the teacher doesn't accept is a fault" {
+  plan = [deliver(0, 0, :school(0), 10), deliver(1, 0, :school(0), 2), deliver(1, 0, :bought, 6)]
+  expect faults(two_schools(), plan) == [:not_accepted(1)]
+}
+
+test "a school can't give the same copy twice, or give a damaged one" {
+  expect faults_with([deliver(1, 1, :school(0), 1)]) == [:overdrawn(0, 1)]
+  expect faults_with([deliver(1, 1, :bought, 1), deliver(0, 0, :school(0), 3)])
+    == [:overdrawn(0, 0)]
+}
+
+test "a plan that names something unknown doesn't fit" {
+  expect fits(two_schools(), good_plan())
+  unknown = each(deliver(2, 0, :bought, 1), deliver(0, 2, :bought, 1), deliver(0, 0, :school(2), 1))
+  expect not fits(two_schools(), [unknown])
+}

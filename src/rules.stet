@@ -1,0 +1,81 @@
+// What makes a plan valid, and what it costs, in the words that the claims use. None of this runs.
+import ./district { District }
+import ./plan { Delivery }
+
+// The plan only mentions classes, editions and schools that the district has.
+pub spec fn fits(district: District, plan: [Delivery]) -> Bool {
+  every delivery in plan {
+    delivery.class < district.classes.size
+      and delivery.edition < district.editions.size
+      and if delivery.source is :school(school) { school < district.schools.size }
+  }
+}
+
+pub spec fn copies_for(plan: [Delivery], class: Int) -> Int {
+  plan.sum(delivery => if delivery.class == class { delivery.copies } else { 0 })
+}
+
+// Counts the copies that go to the school's own classes as well as those that it sends away.
+pub spec fn copies_from(plan: [Delivery], school: Int, edition: Int) -> Int {
+  plan.sum(delivery => {
+    if delivery.source is :school(giver) and giver == school and delivery.edition == edition {
+      delivery.copies
+    } else {
+      0
+    }
+  })
+}
+
+pub spec fn every_class_has_enough(district: District, plan: [Delivery]) -> Bool {
+  every class in 0..district.classes.size {
+    copies_for(plan, class) >= district.classes[class].students
+  }
+}
+
+pub spec fn no_class_mixes_editions(plan: [Delivery]) -> Bool {
+  every one in plan {
+    every other in plan {
+      if one.class == other.class { one.edition == other.edition }
+    }
+  }
+}
+
+pub spec fn every_teacher_accepts(district: District, plan: [Delivery]) -> Bool {
+  every delivery in plan {
+    district.classes.get(delivery.class) is some(class) and class.accepts.has(delivery.edition)
+  }
+}
+
+pub spec fn no_school_is_overdrawn(district: District, plan: [Delivery]) -> Bool {
+  every school in 0..district.schools.size {
+    every edition in 0..district.editions.size {
+      copies_from(plan, school, edition) <= district.usable[school][edition]
+    }
+  }
+}
+
+pub spec fn is_valid(district: District, plan: [Delivery]) -> Bool {
+  fits(district, plan)
+    and every_class_has_enough(district, plan)
+    and no_class_mixes_editions(plan)
+    and every_teacher_accepts(district, plan)
+    and no_school_is_overdrawn(district, plan)
+}
+
+// A copy that stays at its school is free. So is a delivery that doesn't fit the district, which no
+// valid plan has.
+pub spec fn price_of(district: District, delivery: Delivery) -> Int {
+  class = district.classes.get(delivery.class) else return 0
+  match delivery.source {
+    :bought => district.editions.get(delivery.edition)?.price else 0
+    :school(sender) => {
+      if sender == class.school { return 0 }
+      prices = district.transfer_prices.get(sender) else return 0
+      prices.get(class.school) else 0
+    }
+  }
+}
+
+pub spec fn cost(district: District, plan: [Delivery]) -> Int {
+  plan.sum(delivery => delivery.copies * price_of(district, delivery))
+}
