@@ -1,4 +1,6 @@
 // Districts for the other modules' tests.
+import graph
+import random
 import ./district { Class, District, Edition }
 import ./plan { Batch, Delivery, Source }
 
@@ -29,4 +31,60 @@ pub fn good_plan() -> List<Delivery> {
     deliver(1, 1, :school(0), 5),
     deliver(1, 1, :bought, 1),
   ]
+}
+
+// A district with three editions. Its prices are small and arbitrary, so they often tie, a detour
+// may beat the direct way, and buying may beat sending.
+pub fn random_district(seed: Int, school_count: Size, class_count: Size) -> District {
+  var rng = random.new(u64(seed))
+  most_copies = 2 + 6 * class_count / school_count
+  usable = List.filled_by(school_count, _ => List.filled_by(3, _ => Size(rng.below(most_copies))))
+  District {
+    schools: List.filled_by(school_count, school => "school {school}"),
+    editions: List.filled_by(3, edition => Edition {
+      name: "edition {edition}",
+      price: rng.below(20),
+    }),
+    classes: List.filled_by(class_count, class => {
+      var accepts: List<Size> = [0, 1, 2]
+      rng.shuffle(edit accepts)
+      accepts.truncate(1 + rng.below(3))
+      Class {
+        name: "class {class}",
+        school: rng.below(school_count),
+        students: 1 + rng.below(15),
+        accepts,
+      }
+    }),
+    owned: usable.map(row => row.map(copies => Size(copies + rng.below(3)))),
+    usable,
+    transfer_prices: List.filled_by(
+      school_count,
+      _ => List.filled_by(school_count, _ => Size(rng.below(9))),
+    ),
+  }
+}
+
+// The least that it costs to meet each school's demand for an edition, by the library's solver.
+pub fn least_cost(district: District, edition: Size, demand: [Int]) -> Int {
+  // The nodes are each school's stock, each school's classes, a source and a sink.
+  count = district.schools.size
+  (source, sink) = (2 * count, 2 * count + 1)
+  plenty = demand.sum()
+  var edges = List<(Int, Int, Int, Int)>()
+  for school in 0..count {
+    edges.push((source, school, district.usable[school][edition], 0))
+    edges.push((source, count + school, plenty, district.editions[edition].price))
+    edges.push((count + school, sink, demand[school], 0))
+    for receiver in 0..count {
+      price = if receiver == school { 0 } else { district.transfer_prices[school][receiver] }
+      edges.push((school, count + receiver, plenty, price))
+    }
+  }
+
+  network = graph.Network.from_edges(sink + 1, edges.map(edge => (edge.0, edge.1)))
+    else panic("the edges join known nodes")
+  prices = edges.map(edge => u32(edge.3))
+  flow = network.min_cost_flow(source, sink, edges.map(edge => u32(edge.2)), prices, plenty)
+  Int(flow.cost(prices))
 }
