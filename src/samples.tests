@@ -88,3 +88,28 @@ pub fn least_cost(district: District, edition: Size, demand: [Int]) -> Int {
   flow = network.min_cost_flow(source, sink, edges.map(edge => u32(edge.2)), prices, plenty)
   Int(flow.cost(prices))
 }
+
+// The least that any valid plan costs, by solving every choice of editions from scratch.
+pub fn cheapest_by_brute_force(district: District) -> Int {
+  var choice_count = 1, cheapest = Int.max_value()
+  for class in district.classes { choice_count *= class.accepts.size }
+  for choice in 0..choice_count {
+    var demand = List.filled(district.editions.size, List.filled(district.schools.size, 0))
+    var digits = choice
+    for class in district.classes {
+      demand[class.accepts[digits % class.accepts.size]][class.school] += class.students
+      digits /= class.accepts.size
+    }
+
+    var cost = 0
+    for edition, wanted in demand { cost += least_cost(district, edition, wanted) }
+    cheapest = min(cheapest, cost)
+  }
+
+  cheapest
+}
+
+// Gives each class the first edition that its teacher accepts.
+pub fn first_choices(district: District) -> List<Size?> {
+  district.classes.map(class => class.accepts.first())
+}

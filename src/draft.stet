@@ -1,0 +1,76 @@
+// A choice of editions for some or all of the classes, with the cheapest shipments for that choice.
+import ./district { District }
+import ./plan { Delivery }
+import ./supply { Supply }
+
+pub type Draft {
+  pub readonly district: read District,
+  pub readonly editions: List<Size?>,  // by class
+  supplies: List<Supply>,              // by edition
+}
+
+pub fn Draft.new(district: District) -> Draft {
+  Draft {
+    district,
+    editions: List.filled(district.classes.size, none),
+    supplies: List.filled_by(district.editions.size, edition => Supply(district, edition)),
+  }
+}
+
+// The lighter of two drafts costs less, or else costs the same and moves fewer books.
+pub fn Draft.weight(self) -> Int { @supplies.sum(supply => supply.weight) }
+
+// Stands in for the time spent, so that a district gets the same plan on every machine.
+pub fn Draft.work(self) -> Int { @supplies.sum(supply => supply.work) }
+
+// Giving a class this edition adds at least this weight, and taking it away saves at most this. The
+// bounds for several changes can be added together.
+pub fn Draft.marginal_weight(self, class: Size, edition: Size) -> Int {
+  wanted = @district.classes[class]
+  wanted.students * @supplies[edition].marginal_weight(wanted.school)
+}
+
+pub fn Draft.choose(edit self, class: Size, edition: Size?) {
+  if edition == @editions[class] { return }
+  wanted = @district.classes[class]
+  if @editions[class] is some(before) {
+    @supplies[before].change_demand(wanted.school, -wanted.students)
+  }
+
+  if edition is some(after) {
+    @supplies[after].change_demand(wanted.school, wanted.students)
+  }
+
+  @editions[class] = edition
+}
+
+pub fn Draft.choose_all(edit self, editions: [Size?]) {
+  for class, edition in editions { @choose(class, edition) }
+}
+
+pub fn Draft.edition_of(self, class: Size) -> Size {
+  @editions[class] else panic("the class has been given an edition")
+}
+
+// Shares out what each school gets among its classes, which all need to have an edition.
+pub fn Draft.deliveries(self) -> List<Delivery> {
+  var unshared = @supplies.map(
+    supply => List.filled_by(@district.schools.size, school => supply.sources(school))
+  )
+  var deliveries = List<Delivery>()
+  for class, wanted in @district.classes {
+    edition = @edition_of(class)
+    var shortage: Int = wanted.students
+    for edit lot in unshared[edition][wanted.school] {
+      copies = min(shortage, lot.1)
+      if copies > 0 {
+        deliveries.push(Delivery { class, edition, source: lot.0, copies })
+      }
+
+      lot.1 -= copies
+      shortage -= copies
+    }
+  }
+
+  deliveries
+}

@@ -1,0 +1,59 @@
+// Tries every choice of editions, by branch and bound. Only a small district can be finished.
+import ./draft { Draft }
+
+// With more classes to choose for than this, there's no hope of finishing, so it doesn't start.
+const most_open_classes = 48
+
+type Best { editions: List<Size?>, weight: Int }
+
+// Replaces a complete draft with the lightest one that's found within `budget` work. Returns
+// whether the search finished, in which case there is no lighter one.
+pub fn improve(edit draft: Draft, budget: Int) -> Bool {
+  var open = List<Size>()
+  for class, wanted in draft.district.classes {
+    if wanted.accepts.size > 1 { open.push(class) }
+  }
+
+  if open.size > most_open_classes { return false }
+
+  // Large classes go first, since a bad choice for one shows soonest.
+  open.sort_by(class => -draft.district.classes[class].students)
+  var best = Best { editions: draft.editions, weight: draft.weight() }
+  for class in open { draft.choose(class, none) }
+  is_finished = branch(edit draft, open, draft.work() + budget, edit best)
+  draft.choose_all(best.editions)
+  is_finished
+}
+
+// Tries the choices for the `open` classes, and returns false if the work passed `limit` first.
+fn branch(edit draft: Draft, open: [Size], limit: Int, edit best: Best) -> Bool {
+  if lower_bound(draft, open) >= best.weight { return true }
+  if draft.work() > limit { return false }
+  class = open.first() else {
+    best = Best { editions: draft.editions, weight: draft.weight() }
+    return true
+  }
+
+  for edition in copy draft.district.classes[class].accepts {
+    draft.choose(class, edition)
+    if not branch(edit draft, open[1..], limit, edit best) { return false }
+  }
+
+  draft.choose(class, none)
+  true
+}
+
+// No way of completing the draft weighs less than this.
+fn lower_bound(draft: Draft, open: [Size]) -> Int {
+  var bound = draft.weight()
+  for class in open {
+    var least = Int.max_value()
+    for edition in draft.district.classes[class].accepts {
+      least = min(least, draft.marginal_weight(class, edition))
+    }
+
+    bound += least
+  }
+
+  bound
+}
