@@ -44,6 +44,23 @@ pub fn Draft.choose(edit self, class: Size, edition: Size?) {
   @editions[class] = edition
 }
 
+// Two classes trade editions.
+pub fn Draft.trade(edit self, one: Size, other: Size) {
+  (first, second) = (@edition_of(one), @edition_of(other))
+  school = @district.classes[one].school
+  if school != @district.classes[other].school {
+    @choose(one, second)
+    return @choose(other, first)
+  }
+
+  // Within a school, only the difference in their sizes has to be shipped.
+  difference = @district.classes[one].students - @district.classes[other].students
+  (shrinking, growing) = if difference > 0 { (first, second) } else { (second, first) }
+  @supplies[shrinking].change_demand(school, -difference.abs())
+  @supplies[growing].change_demand(school, difference.abs())
+  @editions.swap(one, other)
+}
+
 pub fn Draft.choose_all(edit self, editions: [Size?]) {
   for class, edition in editions { @choose(class, edition) }
 }

@@ -19,3 +19,15 @@ test "a complete draft is a valid plan, with no copy to spare in any class" (see
   expect plan.cost(district, deliveries).total()
     == draft.weight() / supply.weight_of_a_cent(district)
 }
+
+type ClassOfTwelve = Int where 0 <= it < 12
+
+test "a trade is the same as two changes" (seed: u32, one: ClassOfTwelve, other: ClassOfTwelve) {
+  district = random_district(seed, 2, 12)
+  var traded = Draft(district), changed = Draft(district), editions = first_choices(district)
+  traded.choose_all(editions)
+  traded.trade(one, other)
+  editions.swap(one, other)
+  changed.choose_all(editions)
+  expect traded.editions == changed.editions and traded.weight() == changed.weight()
+}
