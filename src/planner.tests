@@ -1,0 +1,69 @@
+import random
+import ./plan { Source }
+import ./samples { cheapest_by_brute_force, deliver, good_plan, random_district, two_schools }
+
+type SchoolCount = Int where 1 <= it <= 4
+type ClassCount = Int where 0 <= it <= 5
+
+// A valid plan that's made without the search: each class has a random edition, which it takes from
+// the schools in a random order, and it buys the rest.
+fn random_valid_plan(district: District, seed: u32) -> List<Delivery> {
+  var rng = random.new(seed), stock = district.usable, deliveries = List<Delivery>()
+  for class, wanted in district.classes {
+    edition = wanted.accepts[rng.below(wanted.accepts.size)]
+    var shortage: Int = wanted.students, schools = List.filled_by(stock.size, school => school)
+    rng.shuffle(edit schools)
+    for school in schools {
+      copies = min(shortage, stock[school][edition])
+      if copies > 0 {
+        deliveries.push(deliver(class, edition, :school(school), copies))
+      }
+
+      stock[school][edition] -= copies
+      shortage -= copies
+    }
+
+    if shortage > 0 { deliveries.push(deliver(class, edition, :bought, shortage)) }
+  }
+
+  deliveries
+}
+
+test "even with no search, it costs no more than a valid old plan" (
+  seed: u32,
+  schools: SchoolCount,
+) {
+  district = random_district(seed, schools, 15)
+  old_plan = random_valid_plan(district, seed)
+  expect plan.faults(district, old_plan) == []
+  answer = make_plan(district, old_plan, 0)
+  expect plan.cost(district, answer.deliveries).total() <= plan.cost(district, old_plan).total()
+}
+
+test "a small district gets the cheapest plan" (
+  seed: u32,
+  schools: SchoolCount,
+  classes: ClassCount,
+) {
+  district = random_district(seed, schools, classes)
+  answer = make_plan(district, [], 1)
+  expect answer.is_cheapest
+  expect plan.cost(district, answer.deliveries).total() == cheapest_by_brute_force(district)
+}
+
+test "an old plan that's cheaper by breaking the rules isn't followed" {
+  mixed = good_plan()[..3] + [deliver(1, 0, :school(0), 1)]
+  expect plan.cost(two_schools(), mixed).total() == 600
+  answer = make_plan(two_schools(), mixed, 1)
+  expect plan.cost(two_schools(), answer.deliveries).total() == 9500
+}
+
+test "an old plan that's already the cheapest is matched" {
+  answer = make_plan(two_schools(), good_plan(), each(0, 1))
+  expect plan.cost(two_schools(), answer.deliveries).total() == 9500
+}
+
+test "a plan isn't called the cheapest unless the search finished" {
+  expect not make_plan(random_district(1, 6, 40), [], 0).is_cheapest
+  expect not make_plan(random_district(1, 6, 200), [], 0).is_cheapest
+}
