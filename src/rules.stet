@@ -79,3 +79,17 @@ pub spec fn price_of(district: District, delivery: Delivery) -> Int {
 pub spec fn cost(district: District, plan: [Delivery]) -> Int {
   plan.sum(delivery => delivery.copies * price_of(district, delivery))
 }
+
+// The copies of an edition that end up in one school's classes, wherever they came from.
+pub spec fn copies_at(district: District, plan: [Delivery], school: Int, edition: Int) -> Int {
+  plan.sum(delivery => {
+    is_here = district.classes.get(delivery.class) is some(class) and class.school == school
+    if is_here and delivery.edition == edition { delivery.copies } else { 0 }
+  })
+}
+
+pub spec fn copies_bought(plan: [Delivery], edition: Int) -> Int {
+  plan.sum(delivery => {
+    if delivery.source is :bought and delivery.edition == edition { delivery.copies } else { 0 }
+  })
+}
