@@ -1,4 +1,4 @@
-// one-edition DISTRICT
+// one-edition [--effort PERCENT] DISTRICT
 //
 // Plans how to move and buy a district's textbooks so that each class has a single edition.
 import cli
@@ -8,11 +8,16 @@ import system
 import ./district
 import ./inventory
 import ./old_module
+import ./planner
+import ./report
 
 // Plans how to move and buy textbooks so that each class has a single edition.
-data Options { file: cli.File }
+data Options {
+  file: cli.File,
+  effort: planner.Effort = 100,  // how long to search, as a percentage of the usual
+}
 
-Options is cli.Cli { file as "DISTRICT" }
+Options is cli.Cli { file as "DISTRICT", effort as "--effort PERCENT" }
 
 table Trouble  | exit_code: u8 {
   bad_district | 1
@@ -23,9 +28,11 @@ table Trouble  | exit_code: u8 {
 
 type Failure { trouble: Trouble, message: Text }
 
-fn report_on(source: [u8]) -> Text {
-  surveyed = district.survey(inventory.read(source))
-  "{surveyed.schools.size} schools\n"
+fn report_on(source: [u8], effort: planner.Effort) -> Text {
+  listed = inventory.read(source)
+  surveyed = district.survey(listed)
+  old_plan = old_module.old_plan(listed, surveyed)
+  report.text(surveyed, planner.make_plan(surveyed, old_plan, effort), old_plan)
 }
 
 fn run(options: Options) {
@@ -33,7 +40,7 @@ fn run(options: Options) {
     fail Failure { trouble: :unreadable, message: "{e}" }
   }
 
-  output = report_on(source) catch e {
+  output = report_on(source, options.effort) catch e {
     fail match e {
       inventory.Mistake(mistake) => Failure {
         trouble: :bad_district,

@@ -1,8 +1,10 @@
 // These tests run the real main, with a fake disk and fake streams.
+import glue
 import system { FakeDisk, FakeEnv, FakeLog, FakeStdout }
 import ./old_module { OldModule }
 
 const riverside: [u8] = embed "../examples/riverside.json"
+const riverside_report: [u8] = embed "../examples/riverside.txt"
 
 with Env = FakeEnv.new(),
   Fs, Disk = FakeDisk.new(),
@@ -15,8 +17,15 @@ fn run_on(source: [u8]) -> u8 {
   main()
 }
 
-test "the example is read" {
-  expect run_on(riverside) == 0 and Stdout.out == "3 schools\n"
+test "the example gives its report" {
+  expect run_on(riverside) == 0 and Stdout.out == riverside_report
+}
+
+test "an empty district has nothing to send or buy" {
+  expect run_on(`{"editions": [], "freight": {"per_copy": 0, "per_copy_mile": 0}, "schools": []}`)
+    == 0
+  expect Stdout.out.contains("Packing lists\n  None.\n\nPurchases\n  None.\n")
+  expect Stdout.out.ends_with("The old plan is valid too. The new one saves $0.00.\n")
 }
 
 test "a mistake in the file is exit code 1" {
@@ -34,4 +43,10 @@ test "a wrong answer from the old module is exit code 4" {
   expect run_on(riverside) == 4 and Stdout.out == ""
   expect Log.lines
     == ["one-edition: the old module is wrong: it didn't give one price for each pair of schools"]
+}
+
+test "an exception in the old module is exit code 4" {
+  OldModule.fill_shortages.answer_next(glue.LibraryError { message: "KeyError" })
+  expect run_on(riverside) == 4 and Stdout.out == ""
+  expect Log.lines == ["one-edition: the old module failed: KeyError"]
 }

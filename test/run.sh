@@ -20,7 +20,7 @@ expect_text() {
 
 examples=$(dirname "$0")/../examples
 expect_exit 0 "$PROGRAM" "$examples/riverside.json"
-expect_text out '3 schools'
+diff "$examples/riverside.txt" out
 
 echo '{' > broken.json
 expect_exit 1 "$PROGRAM" broken.json
@@ -28,6 +28,14 @@ expect_text err broken.json
 
 expect_exit 2 "$PROGRAM" missing
 expect_text err 'no such file or folder'
+
+expect_exit 2 "$PROGRAM" --effort -1 "$examples/riverside.json"
+expect_text err --effort
+
+if [ -w /dev/full ]; then
+  expect_exit 3 sh -c '"$PROGRAM" "$1" > /dev/full' sh "$examples/riverside.json"
+  expect_text err 'the output is incomplete'
+fi
 
 expect_exit 0 "$PROGRAM" --help
 expect_text out usage

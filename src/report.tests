@@ -1,0 +1,53 @@
+import ./district { Class }
+import ./samples { deliver, good_plan, random_district, two_schools }
+
+fn beside(old_plan: [Delivery]) -> Text {
+  text(two_schools(), Answer { deliveries: good_plan(), is_cheapest: false }, old_plan)
+}
+
+test "a valid old plan is compared with the new one" {
+  ending = """
+    Costs
+      Plan  Shipping  Purchases      Total
+      New      $5.00     $90.00     $95.00
+      Old      $0.00  $1,620.00  $1,620.00
+
+    The new plan is the cheapest that was found. A higher --effort may find a cheaper one.
+    The old plan is valid too. The new one saves $1,525.00.
+
+    """
+  expect beside([deliver(0, 1, :bought, 10), deliver(1, 1, :bought, 8)]).ends_with(ending)
+}
+
+test "an invalid old plan's faults are listed" {
+  ending = """
+    The old plan isn't valid, so its cost sets no limit:
+      Bell at South gets too few copies.
+      North gives more copies of new than it has.
+
+    """
+  expect beside([deliver(0, 1, :school(0), 10)]).ends_with(ending)
+}
+
+test "a long list of faults is cut short" {
+  district = random_district(1, 3, 13)
+  expect text(district, planner.make_plan(district, [], 0), []).ends_with("  And 3 more.\n")
+}
+
+test "copies for two classes at one school are packed together" {
+  var classes = two_schools().classes
+  classes.push(Class { name: "Cole", school: 1, students: 1, accepts: [1] })
+  deliveries = [
+    deliver(1, 1, :school(0), 4),
+    deliver(0, 0, :school(0), 10),
+    deliver(2, 1, :school(0), 1),
+  ]
+  expect parcels_from(District { ..two_schools(), classes }, deliveries, :school(0))
+    == [Parcel { receiver: 1, edition: 1, copies: 5 }]
+}
+
+test "a name can't send control characters to the terminal" {
+  district = District { ..two_schools(), schools: ["No\x1b[2Jrth", "Sou\nth"] }
+  shown = text(district, Answer { deliveries: good_plan(), is_cheapest: true }, [])
+  expect not shown.has('\x1b') and not shown.contains("Sou\n")
+}
