@@ -1,0 +1,166 @@
+#!/usr/bin/env python3
+"""Runs the built program, $PROGRAM, on made-up districts, and audits each report as a clerk would.
+
+It works from the district's file and the printed text alone, and shares no code with the program.
+Given a number of schools, and any options for the program, it audits one district of that size.
+"""
+import json
+import math
+import os
+import random
+import re
+import subprocess
+import sys
+import time
+from collections import Counter
+
+EDITIONS = {"2011": 3800, "2016": 6150, "2022": 9400}
+TASTES = [["2022", "2016", "2011"]] * 4 + [["2022", "2016"]] * 3 + [["2016", "2011"]] * 2 + [["2022"]]
+
+
+def make_district(seed, school_count, copies_per_student, freight=(0.40, 0.12)):
+    rng = random.Random(seed)
+    schools = []
+    for number in range(school_count):
+        classes = [
+            {"name": f"Room {room}", "students": rng.randint(18, 34), "accepts": rng.choice(TASTES)}
+            for room in range(rng.randint(0, 16))
+        ]
+        schools.append({
+            "name": f"School {number}",
+            "latitude": 41.5 + rng.random() * 0.3,
+            "longitude": -93.8 + rng.random() * 0.4,
+            "classes": classes,
+            "books": [],
+        })
+
+    students = sum(class_["students"] for school in schools for class_ in school["classes"])
+    shares = [(school, edition, rng.random()) for school in schools for edition in EDITIONS]
+    scale = students * copies_per_student / sum(share for _, _, share in shares)
+    for school, edition, share in shares:
+        usable = int(share * scale)
+        worn = rng.randint(0, usable)
+        for condition, copies in ("good", usable - worn), ("worn", worn), ("damaged", rng.randint(0, 3)):
+            school["books"].append({"edition": edition, "condition": condition, "copies": copies})
+
+    return {
+        "editions": [{"name": name, "price": cents / 100} for name, cents in EDITIONS.items()],
+        "freight": {"per_copy": freight[0], "per_copy_mile": freight[1]},
+        "schools": schools,
+    }
+
+
+def tables_of(report):
+    """Each section's rows, by its title."""
+    tables = {}
+    for section in report.split("\n\n")[:-1]:
+        title, _headings, *lines = section.split("\n")
+        tables[title] = [re.split(r" {2,}", line.strip()) for line in lines]
+    return tables
+
+
+def number(cell):
+    return int(re.sub(r"[$,.]", "", cell))
+
+
+def freight_price(district, sender, receiver):
+    """Goes by the chord through the earth, where the old module uses haversines."""
+    def point(name):
+        school = next(school for school in district["schools"] if school["name"] == name)
+        latitude, longitude = math.radians(school["latitude"]), math.radians(school["longitude"])
+        return math.cos(latitude) * math.cos(longitude), math.cos(latitude) * math.sin(longitude), math.sin(latitude)
+
+    miles = 2 * 3958.8 * math.asin(math.dist(point(sender), point(receiver)) / 2)
+    rates = district["freight"]
+    return round(rates["per_copy"] * 100) + math.ceil(round(rates["per_copy_mile"] * 100) * miles)
+
+
+def audit(district, report):
+    """Carries out the printed plan. Returns its cost, the old plan's, and whether the old one is valid."""
+    tables = tables_of(report)
+    owned, unusable, sent, received, bought, in_classes = (Counter() for _ in range(6))
+    for school in district["schools"]:
+        for stack in school["books"]:
+            owned[school["name"], stack["edition"]] += stack["copies"]
+            if stack["condition"] == "damaged":
+                unusable[school["name"], stack["edition"]] += stack["copies"]
+
+    classes = [(school["name"], class_) for school in district["schools"] for class_ in school["classes"]]
+    for (school, class_), row in zip(classes, tables["Classes"], strict=True):
+        assert row[:2] == [school, class_["name"]] and row[2] in class_["accepts"], row
+        assert number(row[3]) == class_["students"], row
+        in_classes[school, row[2]] += class_["students"]
+
+    shipping = purchases = 0
+    for school in district["schools"]:
+        sender = school["name"]
+        for receiver, edition, copies, each, cost in tables.get(f"Packing list for {sender}", []):
+            assert receiver != sender and number(each) == freight_price(district, sender, receiver)
+            assert number(cost) == number(copies) * number(each)
+            sent[sender, edition] += number(copies)
+            received[receiver, edition] += number(copies)
+            shipping += number(cost)
+
+    for receiver, edition, copies, each, cost in tables["Purchases"]:
+        assert number(each) == EDITIONS[edition] and number(cost) == number(copies) * number(each)
+        bought[receiver, edition] += number(copies)
+        purchases += number(cost)
+
+    accounts = {}
+    for shelf in ((school["name"], edition) for school in district["schools"] for edition in EDITIONS):
+        assert sent[shelf] <= owned[shelf] - unusable[shelf], f"{shelf} sends books that it doesn't have"
+        assert not (sent[shelf] and received[shelf]), f"{shelf} both sends and receives"
+        came = [owned[shelf], received[shelf], bought[shelf]]
+        went = [sent[shelf], in_classes[shelf], unusable[shelf]]
+        assert sum(came) >= sum(went), f"{shelf} is short"
+        if any(came):
+            accounts[shelf] = came + went + [sum(came) - sum(went)]
+
+    *rows, totals = tables["Books"]
+    assert {tuple(row[:2]): [number(cell) for cell in row[2:]] for row in rows} == accounts
+    assert [number(cell) for cell in totals[1:]] == [sum(column) for column in zip(*accounts.values())]
+
+    new, old = ([number(cell) for cell in row[1:]] for row in tables["Costs"])
+    assert new == [shipping, purchases, shipping + purchases]
+    is_old_valid = "The old plan is valid too" in report
+    assert not is_old_valid or new[2] <= old[2]
+    return new[2], old[2], is_old_valid
+
+
+def run(district, *options):
+    with open("district.json", "w") as file:
+        json.dump(district, file)
+    command = [os.environ["PROGRAM"], *options, "district.json"]
+    return subprocess.run(command, stdout=subprocess.PIPE, text=True, check=True).stdout
+
+
+def check(district, *options):
+    start = time.monotonic()
+    new, old, is_old_valid = audit(district, run(district, *options))
+    validity = "valid" if is_old_valid else "invalid"
+    print(f"{len(district['schools'])} schools: {new} cents, against {old} ({validity}), in {time.monotonic() - start:.1f} s")
+    return is_old_valid
+
+
+def main():
+    if len(sys.argv) > 1:
+        check(make_district(1, int(sys.argv[1]), 1.02), *sys.argv[2:])
+        return
+
+    # From too few books to plenty, with free, flat and ordinary freight.
+    validities = {
+        check(make_district(seed, 1 + seed, copies_per_student, freight), "--effort", "5")
+        for seed in range(1, 7)
+        for copies_per_student in (0.9, 1.02, 2.5)
+        for freight in ((0, 0), (1, 0), (0.40, 0.12))
+    }
+    assert validities == {True, False}, "both kinds of old plan should have come up"
+
+    district = make_district(7, 10, 1.02)
+    assert run(district) == run(district), "a district always gets the same plan"
+
+    check(make_district(8, 60, 1.02))
+    check(make_district(9, 400, 1.02), "--effort", "2")
+
+
+main()
