@@ -11,6 +11,11 @@ import ./old_module
 import ./planner
 import ./report
 
+// report.text only takes a plan that keeps the rules, and nothing else is written out as one.
+claim before io.write_stdout(output) {
+  any report.text(_, _, _) returned text { output == text.bytes }
+}
+
 // Plans how to move and buy textbooks so that each class has a single edition.
 data Options {
   file: cli.File,
