@@ -13,3 +13,15 @@
 3. No school gives out more usable copies of an edition than it had at the start.
 4. Every copy that's owned or bought ends up in a class, left over or set aside as unusable. None appears or vanishes.
 5. The district never pays more than it would have under a valid old plan.
+
+## Other rules
+- A class gets exactly one copy for each student, with no spare and no teacher's copy. Add to `students` for those.
+- A class has at least one student, and accepts at least one edition. The order of `accepts` isn't a preference.
+- Names are compared exactly. Editions and schools have unique names, and so do the classes within a school.
+- A field that isn't known is refused, so that a misspelling can't change the plan.
+- Leftover and damaged copies stay where they are, and cost nothing.
+- A school only sends copies that it had at the start, so all the shipments can leave at once.
+- Between plans that cost the same, the search prefers the one that sends or buys fewer copies.
+- The same file and effort give the same plan each time.
+- A count or a price can be at most a billion. A district is also refused if its highest price in cents, times the square of its number of students, is above about 10^18, since the search's sums could overflow.
+- If any stage of the old module fails, there is no report.
