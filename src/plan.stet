@@ -104,6 +104,16 @@ fn overdrawn_schools(district: District, plan: [Delivery]) -> List<Fault> {
   found
 }
 
+pub fn has_one_copy_per_student(district: District, plan: [Delivery]) -> Bool {
+  claim result == rules.has_one_copy_per_student(district, plan)
+
+  for at, class in district.classes {
+    if copies_for(plan, at) != class.students { return false }
+  }
+
+  true
+}
+
 pub fn copies_for(plan: [Delivery], class: Size) -> Int {
   claim result == rules.copies_for(plan, class)
 

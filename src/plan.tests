@@ -14,6 +14,16 @@ test "one copy too few is a fault, and one too many isn't" {
   expect faults_with([deliver(1, 1, :bought, 2)]) == []
 }
 
+test "one copy for each student means neither more nor fewer" {
+  expect has_one_copy_per_student(two_schools(), good_plan())
+  expect not has_one_copy_per_student(two_schools(), good_plan()[..3])
+  expect not has_one_copy_per_student(two_schools(), good_plan() + [deliver(0, 0, :school(0), 1)])
+
+  // The total is right, but one class has the other's copy.
+  uneven = good_plan()[..3] + [deliver(0, 0, :school(0), 1)]
+  expect not has_one_copy_per_student(two_schools(), uneven)
+}
+
 test "a class can't mix editions, even if its teacher accepts both" {
   expect faults_with([deliver(1, 1, :bought, 1), deliver(0, 1, :bought, 1)]) == [:mixed(0)]
 }

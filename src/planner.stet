@@ -14,6 +14,7 @@ pub data Answer { deliveries: List<Delivery>, is_cheapest: Bool }
 pub fn make_plan(district: District, old_plan: [Delivery], effort: Effort) -> Answer {
   proved require rules.fits(district, old_plan)
   claim rules.is_valid(district, result.deliveries)
+  claim rules.has_one_copy_per_student(district, result.deliveries)
   claim if rules.is_valid(district, old_plan) {
     rules.cost(district, result.deliveries) <= rules.cost(district, old_plan)
   }
@@ -22,6 +23,10 @@ pub fn make_plan(district: District, old_plan: [Delivery], effort: Effort) -> An
   if not plan.fits(district, answer.deliveries)
       or not plan.faults(district, answer.deliveries).is_empty() {
     panic("the search made an invalid plan")
+  }
+
+  if not plan.has_one_copy_per_student(district, answer.deliveries) {
+    panic("the search gave a class more copies than it has students")
   }
 
   if plan.faults(district, old_plan).is_empty()

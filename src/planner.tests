@@ -63,6 +63,13 @@ test "an old plan that's already the cheapest is matched" {
   expect plan.cost(two_schools(), answer.deliveries).total() == 9500
 }
 
+test "an old plan's spare copies aren't kept, even if they're free" {
+  generous = good_plan() + [deliver(0, 0, :school(0), 2)]
+  expect plan.faults(two_schools(), generous) == []
+  deliveries = make_plan(two_schools(), generous, each(0, 1)).deliveries
+  expect plan.copies_for(deliveries, 0) == 10 and plan.copies_for(deliveries, 1) == 8
+}
+
 test "a plan isn't called the cheapest unless the search finished" {
   expect not make_plan(random_district(1, 6, 40), [], 0).is_cheapest
   expect not make_plan(random_district(1, 6, 200), [], 0).is_cheapest

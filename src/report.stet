@@ -13,6 +13,7 @@ const most_faults_shown = 10
 pub fn text(district: District, answer: Answer, old_plan: [Delivery]) -> Text {
   // Only a plan that keeps the rules is ever shown.
   proved require rules.is_valid(district, answer.deliveries)
+  proved require rules.has_one_copy_per_student(district, answer.deliveries)
   proved require rules.fits(district, old_plan)
   proved require if rules.is_valid(district, old_plan) {
     rules.cost(district, answer.deliveries) <= rules.cost(district, old_plan)

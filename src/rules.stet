@@ -32,6 +32,14 @@ pub spec fn every_class_has_enough(district: District, plan: [Delivery]) -> Bool
   }
 }
 
+// This is asked of the new plan, but isn't part of being valid. An old plan that hands out spares
+// still limits the cost.
+pub spec fn has_one_copy_per_student(district: District, plan: [Delivery]) -> Bool {
+  every class in 0..district.classes.size {
+    copies_for(plan, class) == district.classes[class].students
+  }
+}
+
 pub spec fn no_class_mixes_editions(plan: [Delivery]) -> Bool {
   every one in plan {
     every other in plan {
