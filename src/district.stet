@@ -1,6 +1,6 @@
 // The facts that a plan is made from and judged by. Schools, editions and classes are known by
 // their positions in the district's lists, and money is in cents.
-import ./inventory { Inventory, Mistake, Students }
+import ./inventory { Dollars, Inventory, Mistake, Students }
 import ./old_module { OldModule, WrongAnswer }
 
 pub data Edition { name: Text, price: Size }
@@ -32,8 +32,64 @@ fn is_within(parts: [List<Size>], wholes: [List<Size>]) -> Bool {
   }
 }
 
+// The district's schools, editions, prices, books and classes are the file's, in the file's order.
+pub spec fn is_as_listed(district: District, listed: Inventory) -> Bool {
+  district.schools.size == listed.schools.size
+    and district.editions.size == listed.editions.size
+    and every at, school in listed.schools { district.schools[at] == school.name }
+    and every at, edition in listed.editions {
+      district.editions[at].name == edition.name
+        and Dollars.units(district.editions[at].price) == edition.price
+    }
+    and every row, school in listed.schools {
+      every column, edition in listed.editions {
+        district.owned[row][column]
+          == school.books.filter(stack => stack.edition == edition.name).sum(stack => stack.copies)
+      }
+    }
+    and are_classes_of(district.classes, listed, listed.schools.size)
+}
+
+// These are the classes of the file's first `count` schools, each once, and no others.
+spec fn are_classes_of(classes: [Class], listed: Inventory, count: Int) -> Bool {
+  decreases count
+
+  if count <= 0 { return classes.is_empty() }
+  school = listed.schools.get(count - 1) else return false
+  start = classes.size - school.classes.size
+  start >= 0
+    and are_classes_of(classes[..start], listed, count - 1)
+    and every at, class in school.classes {
+      classes[start + at].school == count - 1 and is_same_class(classes[start + at], class, listed)
+    }
+}
+
+spec fn is_same_class(class: Class, as_listed: inventory.Class, listed: Inventory) -> Bool {
+  class.name == as_listed.name
+    and class.students == as_listed.students
+    and every at, edition in listed.editions {
+      class.accepts.has(at) == as_listed.accepts.has(edition.name)
+    }
+}
+
 // Has the old module count the usable copies and price the transfers.
 pub fn survey(listed: Inventory) -> District {
+  proved require inventory.is_consistent(listed)
+  claim if succeeds { is_as_listed(result, listed) }
+
+  // The rest is what the old module answered.
+  claim if succeeds {
+    any OldModule.count_usable(asked) returned usable {
+      identical(asked, listed) and result.usable == usable
+    }
+  }
+
+  claim if succeeds {
+    any OldModule.price_transfers(asked) returned prices {
+      identical(asked, listed) and result.transfer_prices == prices
+    }
+  }
+
   schools = listed.schools.map(school => Text(school.name))
   editions =
     listed.editions.map(edition => Edition { name: edition.name, price: edition.price.units })
@@ -63,21 +119,37 @@ fn copies_owned(school: inventory.School, edition: Str) -> Size {
 }
 
 fn classes_of(listed: Inventory) -> List<Class> {
+  proved require inventory.is_consistent(listed)
+  claim are_classes_of(result, listed, listed.schools.size)
+
   var classes = List<Class>()
   for school, listed_school in listed.schools {
-    for class in listed_school.classes {
-      var accepts = List<Size>()
-      for name in class.accepts {
-        edition = listed.editions.find_where(each => each.name == name)
-          else panic("inventory.read only allows listed editions")
-        accepts.push_unique(edition)
-      }
+    invariant are_classes_of(classes, listed, school)
 
-      classes.push(Class { name: class.name, school, students: class.students, accepts })
-    }
+    spec earlier = classes
+    classes.append(listed_school.classes.map(class => numbered(class, school, listed)))
+    prove classes[..earlier.size] == earlier
   }
 
   classes
+}
+
+fn numbered(class: inventory.Class, school: Size, listed: Inventory) -> Class {
+  proved require inventory.is_consistent(listed)
+  claim result.school == school and is_same_class(result, class, listed)
+
+  var accepts = List<Size>()
+  for done, name in class.accepts {
+    invariant every at, edition in listed.editions {
+      accepts.has(at) == class.accepts[..done].has(edition.name)
+    }
+
+    edition = listed.editions.find_where(each => each.name == name)
+      else panic("inventory.read only allows listed editions")
+    accepts.push_unique(edition)
+  }
+
+  Class { name: class.name, school, students: class.students, accepts }
 }
 
 pub fn District.students(self) -> Int { @classes.sum(class => class.students) }
