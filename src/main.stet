@@ -7,13 +7,35 @@ import io
 import system
 import ./district
 import ./inventory
-import ./old_module
+import ./old_module { OldModule }
 import ./planner
 import ./report
 
 // report.text only takes a plan that keeps the rules, and nothing else is written out as one.
 claim before io.write_stdout(output) {
   any report.text(_, _, _) returned text { output == text.bytes }
+}
+
+// The only other thing that's printed is the help.
+claim never uses Stdout except [io.write_stdout, cli.read, cli.report]
+
+// Each stage is given just what the one before it returned, so the report is about the file that
+// was named, and is judged against the old module's plan for that file.
+claim before inventory.read(source) {
+  any cli.read<Options>(_, _, _, _, _) returned options {
+    any io.read(path, _) returned contents { path == options.file.path() and source == contents }
+  }
+}
+
+claim before report.text(reported, _, compared) {
+  any inventory.read(_) returned listed {
+    any district.survey(input) returned surveyed {
+      identical(input, listed) and surveyed == reported
+    }
+      and any OldModule.fill_shortages(input) returned old_plan {
+        identical(input, listed) and old_plan == compared
+      }
+  }
 }
 
 // Plans how to move and buy textbooks so that each class has a single edition.
@@ -68,6 +90,8 @@ fn run(options: Options) {
 }
 
 fn main() -> u8 {
+  claim io.write_stdout.calls.size <= 1
+
   options = cli.read<Options>("one-edition") catch e { return cli.report(e) }
   run(options) catch failure {
     message = system.unquoted_line(failure.message)

@@ -1,7 +1,6 @@
 // These tests run the real main, with a fake disk and fake streams.
 import glue
 import system { FakeDisk, FakeEnv, FakeLog, FakeStdout }
-import ./old_module { OldModule }
 
 const riverside: [u8] = embed "../examples/riverside.json"
 const riverside_report: [u8] = embed "../examples/riverside.txt"
@@ -45,8 +44,16 @@ test "a wrong answer from the old module is exit code 4" {
     == ["one-edition: the old module is wrong: it didn't give one price for each pair of schools"]
 }
 
-test "an exception in the old module is exit code 4" {
-  OldModule.fill_shortages.answer_next(glue.LibraryError { message: "KeyError" })
+type Stage = counting | pricing | filling
+
+test "an exception in any stage of the old module is exit code 4" {
+  error = glue.LibraryError { message: "KeyError" }
+  match each(Stage.all) {
+    :counting => OldModule.count_usable.answer_next(error)
+    :pricing => OldModule.price_transfers.answer_next(error)
+    :filling => OldModule.fill_shortages.answer_next(error)
+  }
+
   expect run_on(riverside) == 4 and Stdout.out == ""
   expect Log.lines == ["one-edition: the old module failed: KeyError"]
 }
