@@ -4,6 +4,7 @@ import unicode { Align }
 import ./district { District }
 import ./inventory { Dollars }
 import ./ledger { Account }
+import ./orders
 import ./plan { Delivery, Fault }
 import ./planner { Answer }
 import ./rules
@@ -31,41 +32,22 @@ pub fn text(district: District, answer: Answer, old_plan: [Delivery]) -> Text {
 }
 
 fn classes(district: District, deliveries: [Delivery]) -> Text {
-  var editions = List.filled(district.classes.size, 0)
-  var copies = List.filled(district.classes.size, 0)
-  for delivery in deliveries {
-    editions[delivery.class] = delivery.edition
-    copies[delivery.class] += delivery.copies
-  }
+  proved require rules.is_valid(district, deliveries)
 
+  sets = orders.class_sets(district, deliveries)
   rows = List.filled_by(district.classes.size, at => {
     class = district.classes[at]
-    edition = district.editions[editions[at]]
-    row([district.schools[class.school], class.name, edition.name], [copies[at]])
+    edition = district.editions[sets[at].edition]
+    row([district.schools[class.school], class.name, edition.name], [sets[at].copies])
   })
 
   section("Classes", ["School", "Class", "Edition"], ["Copies"], rows)
 }
 
-// Copies of one edition on their way to one school.
-data Parcel { receiver: Size, edition: Size, copies: Int }
-
-// What a source provides to other schools, in order of school and then of edition.
-fn parcels_from(district: District, deliveries: [Delivery], source: plan.Source) -> List<Parcel> {
-  var totals = Map<(Size, Size), Int>()
-  for delivery in deliveries {
-    receiver = district.classes[delivery.class].school
-    if delivery.source == source and source != :school(receiver) {
-      totals.get_or_insert((receiver, delivery.edition), 0) += delivery.copies
-    }
-  }
-
-  parcels = totals.map(((receiver, edition), copies) => Parcel { receiver, edition, copies })
-  parcels.sorted_by(parcel => (parcel.receiver, parcel.edition))
-}
-
 fn parcel_rows(district: District, deliveries: [Delivery], source: plan.Source) -> List<Row> {
-  parcels_from(district, deliveries, source).map(parcel => {
+  proved require rules.fits(district, deliveries)
+
+  orders.parcels_from(district, deliveries, source).map(parcel => {
     price = plan.price(district, parcel.edition, source, parcel.receiver)
     names = [district.schools[parcel.receiver][..], district.editions[parcel.edition].name[..]]
     row(names, [parcel.copies], [price, price * parcel.copies])
@@ -73,6 +55,8 @@ fn parcel_rows(district: District, deliveries: [Delivery], source: plan.Source) 
 }
 
 fn packing_lists(district: District, deliveries: [Delivery]) -> Text {
+  proved require rules.fits(district, deliveries)
+
   var lists = List<Text>()
   for sender, name in district.schools {
     rows = parcel_rows(district, deliveries, :school(sender))
@@ -86,6 +70,8 @@ fn packing_lists(district: District, deliveries: [Delivery]) -> Text {
 }
 
 fn purchases(district: District, deliveries: [Delivery]) -> Text {
+  proved require rules.fits(district, deliveries)
+
   rows = parcel_rows(district, deliveries, :bought)
   section("Purchases", ["Deliver to", "Edition"], ["Copies", "Each", "Cost"], rows)
 }

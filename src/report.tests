@@ -1,4 +1,3 @@
-import ./district { Class }
 import ./samples { deliver, good_plan, random_district, two_schools }
 
 fn beside(old_plan: [Delivery]) -> Text {
@@ -32,18 +31,6 @@ test "an invalid old plan's faults are listed" {
 test "a long list of faults is cut short" {
   district = random_district(1, 3, 13)
   expect text(district, planner.make_plan(district, [], 0), []).ends_with("  And 3 more.\n")
-}
-
-test "copies for two classes at one school are packed together" {
-  var classes = two_schools().classes
-  classes.push(Class { name: "Cole", school: 1, students: 1, accepts: [1] })
-  deliveries = [
-    deliver(1, 1, :school(0), 4),
-    deliver(0, 0, :school(0), 10),
-    deliver(2, 1, :school(0), 1),
-  ]
-  expect parcels_from(District { ..two_schools(), classes }, deliveries, :school(0))
-    == [Parcel { receiver: 1, edition: 1, copies: 5 }]
 }
 
 test "a name can't send control characters to the terminal" {

@@ -1,6 +1,6 @@
 // What makes a plan valid, and what it costs, in the words that the claims use. None of this runs.
 import ./district { District }
-import ./plan { Delivery }
+import ./plan { Delivery, Source }
 
 // The plan only mentions classes, editions and schools that the district has.
 pub spec fn fits(district: District, plan: [Delivery]) -> Bool {
@@ -100,4 +100,28 @@ pub spec fn copies_bought(plan: [Delivery], edition: Int) -> Int {
   plan.sum(delivery => {
     if delivery.source is :bought and delivery.edition == edition { delivery.copies } else { 0 }
   })
+}
+
+// The copies of an edition that travel from a source to a school. A school's own copies don't.
+pub spec fn copies_moved(
+  district: District,
+  plan: [Delivery],
+  source: Source,
+  school: Int,
+  edition: Int,
+) -> Int {
+  plan.sum(delivery => {
+    is_to_school = district.classes.get(delivery.class) is some(class) and class.school == school
+    if is_to_school and travels_from(district, delivery, source) and delivery.edition == edition {
+      delivery.copies
+    } else {
+      0
+    }
+  })
+}
+
+pub spec fn travels_from(district: District, delivery: Delivery, source: Source) -> Bool {
+  delivery.source == source
+    and district.classes.get(delivery.class) is some(class)
+    and source != :school(class.school)
 }
