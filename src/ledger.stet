@@ -41,6 +41,12 @@ pub fn accounts(district: District, plan: [Delivery], edition: Size) -> List<Acc
         == district.usable[school][edition] - rules.copies_from(plan, school, edition)
   }
 
+  // They're also those of the packing lists and purchases.
+  claim every school, account in result {
+    account.sent == rules.copies_sent(district, plan, :school(school), edition)
+      and account.bought == rules.copies_moved(district, plan, :bought, school, edition)
+  }
+
   var books = List.filled_by(district.schools.size, school => {
     (owned, usable) = (district.owned[school][edition], district.usable[school][edition])
     Account { owned, left_over: usable, unusable: owned - usable }
@@ -54,6 +60,14 @@ pub fn accounts(district: District, plan: [Delivery], edition: Size) -> List<Acc
     invariant every school, account in books {
       account.left_over
         == district.usable[school][edition] - rules.copies_from(plan[..done], school, edition)
+    }
+
+    invariant every school, account in books {
+      account.sent == rules.copies_sent(district, plan[..done], :school(school), edition)
+    }
+
+    invariant every school, account in books {
+      account.bought == rules.copies_moved(district, plan[..done], :bought, school, edition)
     }
 
     if delivery.edition != edition { continue }

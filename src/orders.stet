@@ -60,10 +60,25 @@ spec fn copies_in(parcels: [Parcel], receiver: Int, edition: Int) -> Int {
   })
 }
 
+spec fn copies_of(parcels: [Parcel], edition: Int) -> Int {
+  parcels.sum(parcel => if parcel.edition == edition { parcel.copies } else { 0 })
+}
+
 // What a source provides to other schools, in order of school and then of edition.
 pub fn parcels_from(district: District, deliveries: [Delivery], source: Source) -> List<Parcel> {
   proved require rules.fits(district, deliveries)
   claim are_parcels_from(result, district, deliveries, source)
+  claim every edition in 0..district.editions.size {
+    copies_of(result, edition) == rules.copies_sent(district, deliveries, source, edition)
+  }
+
+  // No school is asked to pack more than it has.
+  claim if rules.is_valid(district, deliveries) and source is :school(sender) {
+    every edition in 0..district.editions.size {
+      sender >= district.schools.size
+        or copies_of(result, edition) <= district.usable[sender][edition]
+    }
+  }
 
   var totals = Map<(Size, Size), Int>()
   for done, delivery in deliveries {
@@ -79,6 +94,11 @@ pub fn parcels_from(district: District, deliveries: [Delivery], source: Source) 
           0
         }) == rules.copies_moved(district, deliveries[..done], source, receiver, edition)
       }
+    }
+
+    invariant every edition in 0..district.editions.size {
+      totals.entry_list().sum(entry => if entry.key.1 == edition { entry.value } else { 0 })
+        == rules.copies_sent(district, deliveries[..done], source, edition)
     }
 
     receiver = district.classes[delivery.class].school

@@ -140,6 +140,8 @@ pub fn copies_from(plan: [Delivery], school: Size, edition: Size) -> Int {
 
 // What it costs to get one copy of an edition from a source to a school.
 pub fn price(district: District, edition: Size, source: Source, school: Size) -> Size {
+  claim result == rules.price(district, edition, source, school)
+
   match source {
     :bought => district.editions[edition].price
     :school(sender) if sender == school => 0
@@ -153,6 +155,7 @@ pub fn Cost.total(self) -> Int { @shipping + @purchases }
 
 pub fn cost(district: District, plan: [Delivery]) -> Cost {
   claim result.shipping + result.purchases == rules.cost(district, plan)
+  claim result.purchases == rules.cost_of_purchases(district, plan)
 
   var bill = Cost {}
   for delivery in plan {

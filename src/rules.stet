@@ -70,22 +70,33 @@ pub spec fn is_valid(district: District, plan: [Delivery]) -> Bool {
     and no_school_is_overdrawn(district, plan)
 }
 
-// A copy that stays at its school is free. So is a delivery that doesn't fit the district, which no
-// valid plan has.
-pub spec fn price_of(district: District, delivery: Delivery) -> Int {
-  class = district.classes.get(delivery.class) else return 0
-  match delivery.source {
-    :bought => district.editions.get(delivery.edition)?.price else 0
+// A copy that stays at its school is free. So is one that doesn't fit the district, which no valid
+// plan has.
+pub spec fn price(district: District, edition: Int, source: Source, school: Int) -> Int {
+  match source {
+    :bought => district.editions.get(edition)?.price else 0
     :school(sender) => {
-      if sender == class.school { return 0 }
+      if sender == school { return 0 }
       prices = district.transfer_prices.get(sender) else return 0
-      prices.get(class.school) else 0
+      prices.get(school) else 0
     }
   }
 }
 
+pub spec fn price_of(district: District, delivery: Delivery) -> Int {
+  class = district.classes.get(delivery.class) else return 0
+  price(district, delivery.edition, delivery.source, class.school)
+}
+
 pub spec fn cost(district: District, plan: [Delivery]) -> Int {
   plan.sum(delivery => delivery.copies * price_of(district, delivery))
+}
+
+// The rest of the cost is for shipping.
+pub spec fn cost_of_purchases(district: District, plan: [Delivery]) -> Int {
+  plan.sum(delivery => {
+    if delivery.source is :bought { delivery.copies * price_of(district, delivery) } else { 0 }
+  })
 }
 
 // The copies of an edition that end up in one school's classes, wherever they came from.
@@ -120,7 +131,18 @@ pub spec fn copies_moved(
   })
 }
 
-pub spec fn travels_from(district: District, delivery: Delivery, source: Source) -> Bool {
+// The same, to all schools.
+pub spec fn copies_sent(district: District, plan: [Delivery], source: Source, edition: Int) -> Int {
+  plan.sum(delivery => {
+    if travels_from(district, delivery, source) and delivery.edition == edition {
+      delivery.copies
+    } else {
+      0
+    }
+  })
+}
+
+spec fn travels_from(district: District, delivery: Delivery, source: Source) -> Bool {
   delivery.source == source
     and district.classes.get(delivery.class) is some(class)
     and source != :school(class.school)
