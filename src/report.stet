@@ -3,11 +3,10 @@ import printf
 import unicode { Align }
 import ./district { District }
 import ./inventory { Dollars }
-import ./ledger { Account }
-import ./orders
 import ./plan { Delivery, Fault }
 import ./planner { Answer }
 import ./rules
+import ./sections { PackingList, Row, Sections }
 
 const most_faults_shown = 10
 
@@ -20,99 +19,36 @@ pub fn text(district: District, answer: Answer, old_plan: [Delivery]) -> Text {
     rules.cost(district, answer.deliveries) <= rules.cost(district, old_plan)
   }
 
-  deliveries = answer.deliveries
+  // The tables are laid out from the rows of that plan, and of no other.
+  claim any lay_out(shown) returned tables {
+    sections.shows(shown, district, answer.deliveries, old_plan) and result.starts_with(tables)
+  }
+
+  lay_out(Sections(district, answer.deliveries, old_plan))
+    + "\n"
+    + verdict(district, answer, old_plan)
+}
+
+fn lay_out(shown: Sections) -> Text {
+  accounts = ["Owned", "Received", "Bought", "Sent", "In classes", "Unusable", "Left over"]
   [
-    classes(district, deliveries),
-    packing_lists(district, deliveries),
-    purchases(district, deliveries),
-    books(district, deliveries),
-    costs(district, deliveries, old_plan),
-    verdict(district, answer, old_plan),
+    section("Classes", ["School", "Class", "Edition"], ["Copies"], shown.classes),
+    packing_lists(shown.packing_lists),
+    section("Purchases", ["Deliver to", "Edition"], ["Copies", "Each", "Cost"], shown.purchases),
+    section("Books", ["School", "Edition"], accounts, shown.books),
+    section("Costs", ["Plan"], ["Shipping", "Purchases", "Total"], shown.costs),
   ].join("\n")
 }
 
-fn classes(district: District, deliveries: [Delivery]) -> Text {
-  proved require rules.is_valid(district, deliveries)
-
-  sets = orders.class_sets(district, deliveries)
-  rows = List.filled_by(district.classes.size, at => {
-    class = district.classes[at]
-    edition = district.editions[sets[at].edition]
-    row([district.schools[class.school], class.name, edition.name], [sets[at].copies])
-  })
-
-  section("Classes", ["School", "Class", "Edition"], ["Copies"], rows)
-}
-
-fn parcel_rows(district: District, deliveries: [Delivery], source: plan.Source) -> List<Row> {
-  proved require rules.fits(district, deliveries)
-
-  orders.parcels_from(district, deliveries, source).map(parcel => {
-    price = plan.price(district, parcel.edition, source, parcel.receiver)
-    names = [district.schools[parcel.receiver][..], district.editions[parcel.edition].name[..]]
-    row(names, [parcel.copies], [price, price * parcel.copies])
-  })
-}
-
-fn packing_lists(district: District, deliveries: [Delivery]) -> Text {
-  proved require rules.fits(district, deliveries)
-
-  var lists = List<Text>()
-  for sender, name in district.schools {
-    rows = parcel_rows(district, deliveries, :school(sender))
-    if rows.is_empty() { continue }
-    lists.push(
-      section("Packing list for {name}", ["Send to", "Edition"], ["Copies", "Each", "Cost"], rows)
-    )
+fn packing_lists(lists: [PackingList]) -> Text {
+  var shown = List<Text>()
+  for list in lists {
+    if list.rows.is_empty() { continue }
+    title = "Packing list for {list.sender}"
+    shown.push(section(title, ["Send to", "Edition"], ["Copies", "Each", "Cost"], list.rows))
   }
 
-  if lists.is_empty() { section("Packing lists", [], [], []) } else { lists.join("\n") }
-}
-
-fn purchases(district: District, deliveries: [Delivery]) -> Text {
-  proved require rules.fits(district, deliveries)
-
-  rows = parcel_rows(district, deliveries, :bought)
-  section("Purchases", ["Deliver to", "Edition"], ["Copies", "Each", "Cost"], rows)
-}
-
-fn figures(account: Account) -> [Int; 7] {
-  Account { owned, received, bought, sent, in_classes, unusable, left_over } = account
-  [owned, received, bought, sent, in_classes, unusable, left_over]
-}
-
-fn books(district: District, deliveries: [Delivery]) -> Text {
-  proved require rules.is_valid(district, deliveries)
-
-  by_edition = List.filled_by(
-    district.editions.size,
-    edition => ledger.accounts(district, deliveries, edition),
-  )
-  var rows = List<Row>(), totals = [0; 7]
-  for school, name in district.schools {
-    for edition, accounts in by_edition {
-      counts = figures(accounts[school])
-      if counts.all(count => count == 0) { continue }
-      rows.push(row([name, district.editions[edition].name], counts))
-      for column, count in counts { totals[column] += count }
-    }
-  }
-
-  rows.push(row(["Total", ""], totals))
-  headings = ["Owned", "Received", "Bought", "Sent", "In classes", "Unusable", "Left over"]
-  section("Books", ["School", "Edition"], headings, rows)
-}
-
-fn costs(district: District, deliveries: [Delivery], old_plan: [Delivery]) -> Text {
-  rows = [
-    cost_row("New", plan.cost(district, deliveries)),
-    cost_row("Old", plan.cost(district, old_plan)),
-  ]
-  section("Costs", ["Plan"], ["Shipping", "Purchases", "Total"], rows)
-}
-
-fn cost_row(name: Str, cost: plan.Cost) -> Row {
-  row([name], [], [cost.shipping, cost.purchases, cost.total()])
+  if shown.is_empty() { section("Packing lists", [], [], []) } else { shown.join("\n") }
 }
 
 fn verdict(district: District, answer: Answer, old_plan: [Delivery]) -> Text {
@@ -159,10 +95,8 @@ fn class_name(district: District, class: Size) -> Text {
 
 fn dollars(cents: Int) -> Text { "${Dollars.units(cents).text().with_commas()}" }
 
-type Row = List<Text>
-
-fn row(names: [Str], counts: [Int], cents: [Int] = []) -> Row {
-  names.map(name => Text(name)) + counts.map(count => count.with_commas()) + cents.map(dollars)
+fn cells(row: Row) -> List<Text> {
+  row.names + row.counts.map(count => count.with_commas()) + row.cents.map(dollars)
 }
 
 // A title, and below it a table with names on the left and numbers on the right.
@@ -170,9 +104,9 @@ fn section(title: Str, name_headings: [Str], number_headings: [Str], rows: [Row]
   var lines = "{printf.replace_control_chars(title)}\n"
   if rows.is_empty() { return lines + "  None.\n" }
 
-  headings = row(name_headings, []) + row(number_headings, [])
+  headings = name_headings.map(name => Text(name)) + number_headings.map(name => Text(name))
   alignments = name_headings.map(_ => Align.left) + number_headings.map(_ => Align.right)
-  for line in unicode.format_table([headings] + rows, alignments).lines() {
+  for line in unicode.format_table([headings] + rows.map(cells), alignments).lines() {
     lines.add("  {line}\n")
   }
 
