@@ -1,4 +1,6 @@
 // These tests call the real Python, except where `answer_next` stands in for it.
+import ./samples { random_inventory }
+
 const riverside: [u8] = embed "../examples/riverside.json"
 
 test "the old module counts worn copies, but not damaged ones" {
@@ -11,6 +13,23 @@ test "the old module prices a transfer by the mile" {
   // Adams is 4.97 miles from Baker and 7.10 from Carver, and those two are 6.55 miles apart.
   expect survey(inventory.read(riverside)).transfer_prices
     == [[0, 100, 126], [100, 0, 119], [126, 119, 0]]
+}
+
+test "the usable copies are all but the damaged ones" (seed: u32) {
+  listed = random_inventory(seed)
+  expect survey(listed).usable == listed.schools.map(school => listed.editions.map(edition => {
+    stacks = school.books.filter(
+      stack => stack.edition == edition.name and stack.condition is not :damaged
+    )
+    Size(stacks.sum(stack => stack.copies))
+  }))
+}
+
+// As floats, each of these would fall just short of its number of cents.
+test "a freight rate loses no cent on its way to Python" {
+  (rate, cents) = each(("0.29", 29), ("0.57", 57), ("1.13", 113), ("19.99", 1999))
+  flat = riverside.replace("0.40", rate).replace("0.12", "0")
+  expect survey(inventory.read(flat)).transfer_prices[0] == [0, cents, cents]
 }
 
 test "classes and editions are numbered in the file's order" {

@@ -2,6 +2,7 @@
 import graph
 import random
 import ./district { Class, District, Edition }
+import ./inventory { Condition, Dollars, Freight, Inventory, School, Stack }
 import ./plan { Batch, Delivery, Source }
 
 // North has spare copies of the old edition, and South is short of the new one.
@@ -62,6 +63,39 @@ pub fn random_district(seed: Int, school_count: Size, class_count: Size) -> Dist
       school_count,
       _ => List.filled_by(school_count, _ => Size(rng.below(9))),
     ),
+  }
+}
+
+// A district's file, with names that don't sort in the file's order. Several stacks may be of one
+// edition, and a teacher may name one twice. Schools often share a place, so that prices tie.
+pub fn random_inventory(seed: u32) -> Inventory {
+  var rng = random.new(seed)
+  names = ["third", "first", "second"].first_items(1 + rng.below(3))
+  most_copies = 2 + rng.below(20)
+  Inventory {
+    editions: names.map(name => inventory.Edition {
+      name,
+      price: Dollars.units(rng.below(10_000)),
+    }),
+    freight: Freight {
+      per_copy: Dollars.units(rng.below(200)),
+      per_copy_mile: Dollars.units(rng.below(3)),
+    },
+    schools: List.filled_by(1 + rng.below(5), school => School {
+      name: "school {9 - school}",
+      latitude: F64(rng.below(3)),
+      longitude: F64(rng.below(2)),
+      books: List.filled_by(rng.below(6), _ => Stack {
+        edition: names[rng.below(names.size)],
+        condition: Condition.all[rng.below(3)],
+        copies: rng.below(most_copies),
+      }),
+      classes: List.filled_by(rng.below(4), class => inventory.Class {
+        name: "class {9 - class}",
+        students: 1 + rng.below(9),
+        accepts: List.filled_by(1 + rng.below(3), _ => Text(names[rng.below(names.size)])),
+      }),
+    }),
   }
 }
 
