@@ -1,7 +1,8 @@
 #!/usr/bin/env python3
 """Runs the built program, $PROGRAM, on made-up districts, and audits each report as a clerk would.
 
-It works from the district's file and the printed text alone, and shares no code with the program.
+It works from the district's file and the printed text, and shares only the old module's last stage
+with the program. It runs that on its own counts and prices, and then judges and prices the old plan.
 Given a number of schools, and any options for the program, it audits one district of that size.
 """
 import json
@@ -13,6 +14,11 @@ import subprocess
 import sys
 import time
 from collections import Counter
+from pathlib import Path
+
+sys.dont_write_bytecode = True
+sys.path.insert(0, str(Path(__file__).parent.parent / "old"))
+from textbooks import fill_shortages
 
 EDITIONS = {"2011": 3800, "2016": 6150, "2022": 9400}
 TASTES = [["2022", "2016", "2011"]] * 4 + [["2022", "2016"]] * 3 + [["2016", "2011"]] * 2 + [["2022"]]
@@ -50,11 +56,22 @@ def make_district(seed, school_count, copies_per_student, freight=(0.40, 0.12)):
     }
 
 
+def with_one_edition(district):
+    """The old plan for this is always valid, even though it ships and buys books."""
+    for school in district["schools"]:
+        for stack in school["books"]:
+            stack["edition"] = "2016"
+        for class_ in school["classes"]:
+            class_["accepts"] = ["2016"]
+    return district
+
+
 def tables_of(report):
     """Each section's rows, by its title."""
     tables = {}
     for section in report.split("\n\n")[:-1]:
         title, _headings, *lines = section.split("\n")
+        assert title not in tables, f"{title} is printed twice"
         tables[title] = [re.split(r" {2,}", line.strip()) for line in lines]
     return tables
 
@@ -63,27 +80,76 @@ def number(cell):
     return int(re.sub(r"[$,.]", "", cell))
 
 
-def freight_price(district, sender, receiver):
-    """Goes by the chord through the earth, where the old module uses haversines."""
-    def point(name):
-        school = next(school for school in district["schools"] if school["name"] == name)
+def freight_prices(district):
+    """By (sender, receiver). Goes by the chord through the earth, where the old module uses haversines."""
+    def point(school):
         latitude, longitude = math.radians(school["latitude"]), math.radians(school["longitude"])
         return math.cos(latitude) * math.cos(longitude), math.cos(latitude) * math.sin(longitude), math.sin(latitude)
 
-    miles = 2 * 3958.8 * math.asin(math.dist(point(sender), point(receiver)) / 2)
+    def price(here, there):
+        miles = 2 * 3958.8 * math.asin(math.dist(here, there) / 2)
+        return round(rates["per_copy"] * 100) + math.ceil(round(rates["per_copy_mile"] * 100) * miles)
+
     rates = district["freight"]
-    return round(rates["per_copy"] * 100) + math.ceil(round(rates["per_copy_mile"] * 100) * miles)
+    points = {school["name"]: point(school) for school in district["schools"]}
+    return {
+        (sender, receiver): 0 if sender == receiver else price(here, there)
+        for sender, here in points.items()
+        for receiver, there in points.items()
+    }
+
+
+def judge_old_plan(classes, usable, freight):
+    """Returns the old plan's row of costs, and the sentences that should say what's wrong with it."""
+    needs = [(school, class_["students"], class_["accepts"]) for school, class_ in classes]
+    shipping = purchases = 0
+    given, sets = Counter(), [Counter() for _ in classes]
+    for position, edition, sender, copies in fill_shortages(needs, usable, freight):
+        sets[position][edition] += copies
+        if sender is None:
+            purchases += copies * EDITIONS[edition]
+        else:
+            shipping += copies * freight[sender, classes[position][0]]
+            given[sender, edition] += copies
+
+    faults = {f"{school} gives more copies of {edition} than it has." for school, edition in given - usable}
+    for (school, class_), copies in zip(classes, sets):
+        name = f"{class_['name']} at {school}"
+        if copies.total() < class_["students"]:
+            faults.add(f"{name} gets too few copies.")
+        if len(copies) > 1:
+            faults.add(f"{name} gets a mix of editions.")
+        if set(copies) - set(class_["accepts"]):
+            faults.add(f"{name} gets an edition that it doesn't accept.")
+    return [shipping, purchases, shipping + purchases], faults
+
+
+def audit_verdict(report, new_cost, old_cost, faults):
+    _search, verdict, *reasons = (line.strip() for line in report.split("\n\n")[-1].splitlines())
+    if not faults:
+        assert new_cost <= old_cost, "the new plan costs more than a valid old one"
+        saving = old_cost - new_cost
+        assert verdict == f"The old plan is valid too. The new one saves ${saving // 100:,}.{saving % 100:02}.", verdict
+        assert not reasons, reasons
+        return
+
+    assert verdict == "The old plan isn't valid, so its cost sets no limit:", verdict
+    shown, rest = set(reasons[:10]), reasons[10:]
+    assert shown <= faults and len(shown) == min(len(faults), 10), shown
+    assert rest == ([f"And {len(faults) - 10} more."] if len(faults) > 10 else []), rest
 
 
 def audit(district, report):
     """Carries out the printed plan. Returns its cost, the old plan's, and whether the old one is valid."""
-    tables = tables_of(report)
-    owned, unusable, sent, received, bought, in_classes = (Counter() for _ in range(6))
+    tables, freight = tables_of(report), freight_prices(district)
+    owned, usable, unusable, sent, received, bought, in_classes = (Counter() for _ in range(7))
     for school in district["schools"]:
         for stack in school["books"]:
             owned[school["name"], stack["edition"]] += stack["copies"]
             if stack["condition"] == "damaged":
                 unusable[school["name"], stack["edition"]] += stack["copies"]
+            else:
+                usable[school["name"], stack["edition"]] += stack["copies"]
 
     classes = [(school["name"], class_) for school in district["schools"] for class_ in school["classes"]]
     for (school, class_), row in zip(classes, tables["Classes"], strict=True):
@@ -95,7 +161,7 @@ def audit(district, report):
     for school in district["schools"]:
         sender = school["name"]
         for receiver, edition, copies, each, cost in tables.get(f"Packing list for {sender}", []):
-            assert receiver != sender and number(each) == freight_price(district, sender, receiver)
+            assert receiver != sender and number(each) == freight[sender, receiver]
             assert number(cost) == number(copies) * number(each)
             sent[sender, edition] += number(copies)
             received[receiver, edition] += number(copies)
@@ -108,7 +174,7 @@ def audit(district, report):
 
     accounts = {}
     for shelf in ((school["name"], edition) for school in district["schools"] for edition in EDITIONS):
-        assert sent[shelf] <= owned[shelf] - unusable[shelf], f"{shelf} sends books that it doesn't have"
+        assert sent[shelf] <= usable[shelf], f"{shelf} sends books that it doesn't have"
         assert not (sent[shelf] and received[shelf]), f"{shelf} both sends and receives"
         came = [owned[shelf], received[shelf], bought[shelf]]
         went = [sent[shelf], in_classes[shelf], unusable[shelf]]
@@ -122,9 +188,10 @@ def audit(district, report):
 
     new, old = ([number(cell) for cell in row[1:]] for row in tables["Costs"])
     assert new == [shipping, purchases, shipping + purchases]
-    is_old_valid = "The old plan is valid too" in report
-    assert not is_old_valid or new[2] <= old[2]
-    return new[2], old[2], is_old_valid
+    old_costs, faults = judge_old_plan(classes, usable, freight)
+    assert old == old_costs, f"the old plan costs {old_costs}, and not {old}"
+    audit_verdict(report, new[2], old_costs[2], faults)
+    return new[2], old_costs[2], not faults
 
 
 def run(district, *options):
@@ -139,7 +206,7 @@ def check(district, *options):
     new, old, is_old_valid = audit(district, run(district, *options))
     validity = "valid" if is_old_valid else "invalid"
     print(f"{len(district['schools'])} schools: {new} cents, against {old} ({validity}), in {time.monotonic() - start:.1f} s")
-    return is_old_valid
+    return new, old, is_old_valid
 
 
 def main():
@@ -148,13 +215,22 @@ def main():
         return
 
     # From too few books to plenty, with free, flat and ordinary freight.
-    validities = {
+    outcomes = [
         check(make_district(seed, 1 + seed, copies_per_student, freight), "--effort", "5")
         for seed in range(1, 7)
         for copies_per_student in (0.9, 1.02, 2.5)
         for freight in ((0, 0), (1, 0), (0.40, 0.12))
-    }
-    assert validities == {True, False}, "both kinds of old plan should have come up"
+    ]
+    assert {is_valid for _, _, is_valid in outcomes} == {True, False}, "both kinds of old plan should have come up"
+
+    # Here the old plan's cost is a real limit, which has to be met even with no search.
+    outcomes = [
+        check(with_one_edition(make_district(seed, school_count, copies_per_student)), "--effort", "0")
+        for seed, school_count in enumerate((2, 5, 30))
+        for copies_per_student in (0.9, 1.02)
+    ]
+    assert all(is_valid for _, _, is_valid in outcomes)
+    assert any(0 < new == old for new, old, _ in outcomes) and any(0 < new < old for new, old, _ in outcomes)
 
     district = make_district(7, 10, 1.02)
     assert run(district) == run(district), "a district always gets the same plan"
