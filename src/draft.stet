@@ -1,5 +1,6 @@
 // A choice of editions for some or all of the classes, with the cheapest shipments for that choice.
 import ./district { District }
+import ./floor { Rent, Rents }
 import ./plan { Delivery }
 import ./supply { Supply }
 
@@ -28,6 +29,17 @@ pub fn Draft.work(self) -> Int { @supplies.sum(supply => supply.work) }
 pub fn Draft.marginal_weight(self, class: Size, edition: Size) -> Int {
   wanted = @district.classes[class]
   wanted.students * @supplies[edition].marginal_weight(wanted.school)
+}
+
+// The rents that give the highest floor under the cost of these choices.
+pub fn Draft.rents(self) -> Rents {
+  Rents {
+    scale: supply.weight_of_a_cent(@district),
+    by_school: List.filled_by(
+      @district.schools.size,
+      school => @supplies.map(each => Rent(each.rent(school))),
+    ),
+  }
 }
 
 pub fn Draft.choose(edit self, class: Size, edition: Size?) {

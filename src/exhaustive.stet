@@ -1,4 +1,5 @@
 // Tries every choice of editions, by branch and bound. Only a small district can be finished.
+import ./district { District }
 import ./draft { Draft }
 
 // With more classes to choose for than this, there's no hope of finishing, so it doesn't start.
@@ -9,20 +10,25 @@ type Best { editions: List<Size?>, weight: Int }
 // Replaces a complete draft with the lightest one that's found within `budget` work. Returns
 // whether the search finished, in which case there is no lighter one.
 pub fn improve(edit draft: Draft, budget: Int) -> Bool {
-  var open = List<Size>()
-  for class, wanted in draft.district.classes {
-    if wanted.accepts.size > 1 { open.push(class) }
-  }
-
+  open = open_classes(draft.district)
   if open.size > most_open_classes { return false }
 
-  // Large classes go first, since a bad choice for one shows soonest.
-  open.sort_by(class => -draft.district.classes[class].students)
   var best = Best { editions: draft.editions, weight: draft.weight() }
   for class in open { draft.choose(class, none) }
   is_finished = branch(edit draft, open, draft.work() + budget, edit best)
   draft.choose_all(best.editions)
   is_finished
+}
+
+// The classes that have a choice. Large ones go first, since a bad choice for one shows soonest.
+pub fn open_classes(district: District) -> List<Size> {
+  var open = List<Size>()
+  for class, wanted in district.classes {
+    if wanted.accepts.size > 1 { open.push(class) }
+  }
+
+  open.sort_by(class => -district.classes[class].students)
+  open
 }
 
 // Tries the choices for the `open` classes, and returns false if the work passed `limit` first.

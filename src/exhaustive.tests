@@ -1,4 +1,4 @@
-import ./district { Class, District, Edition }
+import ./district { Class, Edition }
 import ./plan
 import ./samples { cheapest_by_brute_force, first_choices, random_district }
 import ./second_solver { Score, best_score }

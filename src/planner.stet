@@ -1,5 +1,6 @@
 // Makes the new plan. Nothing is proved about the search, so its answer is checked here.
 import ./annealing
+import ./cheapest
 import ./district { District }
 import ./draft { Draft }
 import ./exhaustive
@@ -19,7 +20,12 @@ pub fn make_plan(district: District, old_plan: [Delivery], effort: Effort) -> An
     rules.cost(district, result.deliveries) <= rules.cost(district, old_plan)
   }
 
-  answer = search(district, old_plan, effort)
+  claim if result.is_cheapest {
+    rules.no_plan_costs_less(district, rules.cost(district, result.deliveries))
+  }
+
+  var draft = Draft(district)
+  answer = search(edit draft, old_plan, effort)
   if not plan.fits(district, answer.deliveries)
       or not plan.faults(district, answer.deliveries).is_empty() {
     panic("the search made an invalid plan")
@@ -29,9 +35,13 @@ pub fn make_plan(district: District, old_plan: [Delivery], effort: Effort) -> An
     panic("the search gave a class more copies than it has students")
   }
 
-  if plan.faults(district, old_plan).is_empty()
-      and plan.cost(district, answer.deliveries).total() > plan.cost(district, old_plan).total() {
+  cost = plan.cost(district, answer.deliveries).total()
+  if plan.faults(district, old_plan).is_empty() and cost > plan.cost(district, old_plan).total() {
     panic("the search lost the old plan that it started from")
+  }
+
+  if answer.is_cheapest and not cheapest.confirm(district, draft, cost) {
+    panic("the search's plan couldn't be confirmed as the cheapest")
   }
 
   answer
@@ -39,8 +49,8 @@ pub fn make_plan(district: District, old_plan: [Delivery], effort: Effort) -> An
 
 // It starts from the old plan's editions, with the cheapest shipments for them, and keeps only
 // what's better. That's why it can't end up costing more than a valid old plan.
-fn search(district: District, old_plan: [Delivery], effort: Effort) -> Answer {
-  var draft = Draft(district)
+fn search(edit draft: Draft, old_plan: [Delivery], effort: Effort) -> Answer {
+  district = draft.district
   draft.choose_all(starting_editions(district, old_plan))
   annealing.improve(edit draft, annealing_budget(district) / 100 * effort)
   is_cheapest = exhaustive.improve(edit draft, exhaustive_budget / 100 * effort)

@@ -1,6 +1,7 @@
 import random
 import ./plan { Source }
 import ./samples { cheapest_by_brute_force, deliver, good_plan, random_district, two_schools }
+import ./second_solver { best_score }
 
 type SchoolCount = Int where 1 <= it <= 4
 type ClassCount = Int where 0 <= it <= 5
@@ -49,6 +50,14 @@ test "a small district gets the cheapest plan" (
   answer = make_plan(district, [], 1)
   expect answer.is_cheapest
   expect plan.cost(district, answer.deliveries).total() == cheapest_by_brute_force(district)
+}
+
+test "a district of 25 classes gets a plan that's confirmed as the cheapest" {
+  set_time_limit(120s)
+  district = random_district(each(0..4), 4, 25)
+  answer = make_plan(district, [], 5)
+  expect answer.is_cheapest
+  expect plan.cost(district, answer.deliveries).total() == best_score(district).0
 }
 
 test "an old plan that's cheaper by breaking the rules isn't followed" {

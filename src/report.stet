@@ -19,6 +19,10 @@ pub fn text(district: District, answer: Answer, old_plan: [Delivery]) -> Text {
     rules.cost(district, answer.deliveries) <= rules.cost(district, old_plan)
   }
 
+  proved require if answer.is_cheapest {
+    rules.no_plan_costs_less(district, rules.cost(district, answer.deliveries))
+  }
+
   // The tables are laid out from the rows of that plan, and of no other.
   claim any lay_out(shown) returned tables {
     sections.shows(shown, district, answer.deliveries, old_plan) and result.starts_with(tables)

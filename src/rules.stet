@@ -92,6 +92,12 @@ pub spec fn cost(district: District, plan: [Delivery]) -> Int {
   plan.sum(delivery => delivery.copies * price_of(district, delivery))
 }
 
+pub spec fn no_plan_costs_less(district: District, amount: Int) -> Bool {
+  every plan: List<Delivery> {
+    if is_valid(district, plan) { cost(district, plan) >= amount }
+  }
+}
+
 // The rest of the cost is for shipping.
 pub spec fn cost_of_purchases(district: District, plan: [Delivery]) -> Int {
   plan.sum(delivery => {

@@ -79,6 +79,9 @@ fn Side.new(take nodes: List<Node>) -> Side {
 // this. The bounds for several schools can be added together.
 pub fn Supply.marginal_weight(self, school: Size) -> Int { @takers.potentials[school] }
 
+// One more copy in a school's stock would save at most this weight.
+pub fn Supply.rent(self, school: Size) -> Int { -@givers.potentials[school] }
+
 // Where a school's copies come from.
 pub fn Supply.sources(self, school: Size) -> List<(Source, Int)> {
   copies = @takers.nodes[school].copies
