@@ -1,6 +1,8 @@
 // These tests run the real main, with a fake disk and fake streams.
 import glue
+import json
 import system { FakeDisk, FakeEnv, FakeLog, FakeStdout }
+import ./samples { random_inventory }
 
 const riverside: [u8] = embed "../examples/riverside.json"
 const riverside_report: [u8] = embed "../examples/riverside.txt"
@@ -25,6 +27,33 @@ test "an empty district has nothing to send or buy" {
     == 0
   expect Stdout.out.contains("Packing lists\n  None.\n\nPurchases\n  None.\n")
   expect Stdout.out.ends_with("The old plan is valid too. The new one saves $0.00.\n")
+}
+
+// One class, with no books, and one edition at the highest price.
+fn dearest_district(students: Int) -> Text {
+  template = `
+    {"editions": [{"name": "gilt", "price": 1000000000}],
+     "freight": {"per_copy": 0, "per_copy_mile": 0},
+     "schools": [{"name": "Adams", "latitude": 0, "longitude": 0,
+       "classes": [{"name": "Diaz", "students": COUNT, "accepts": ["gilt"]}]}]}
+    `
+  template.replace("COUNT", "{students}")
+}
+
+test "a district just inside the limit on totals is planned exactly" {
+  expect run_on(dearest_district(3394)) == 0
+  expect Stdout.out.contains(
+    "Adams       gilt      3,394  $1,000,000,000.00  $3,394,000,000,000.00\n"
+  )
+}
+
+test "one more student takes it past the limit" {
+  expect run_on(dearest_district(3395)) == 1 and Stdout.out == ""
+}
+
+test "a small district's file gets a plan that's confirmed as the cheapest" (seed: u32) {
+  output = report_on(json.encode(random_inventory(seed)), 1)
+  expect output.contains("\nNo valid plan costs less than the new one.\n")
 }
 
 test "a mistake in the file is exit code 1" {

@@ -12,7 +12,8 @@ pub type Effort = Int where 0 <= it <= 1_000_000
 
 pub data Answer { deliveries: List<Delivery>, is_cheapest: Bool }
 
-pub fn make_plan(district: District, old_plan: [Delivery], effort: Effort) -> Answer {
+// It can't reach the clock or fresh random numbers, so the same input gives the same plan.
+pub fn make_plan(district: District, old_plan: [Delivery], effort: Effort) -> Answer uses nothing {
   proved require rules.fits(district, old_plan)
   claim rules.is_valid(district, result.deliveries)
   claim rules.has_one_copy_per_student(district, result.deliveries)

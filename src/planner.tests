@@ -1,4 +1,5 @@
 import random
+import ./district { Class, Edition }
 import ./plan { Source }
 import ./samples { cheapest_by_brute_force, deliver, good_plan, random_district, two_schools }
 import ./second_solver { best_score }
@@ -82,4 +83,28 @@ test "an old plan's spare copies aren't kept, even if they're free" {
 test "a plan isn't called the cheapest unless the search finished" {
   expect not make_plan(random_district(1, 6, 40), [], 0).is_cheapest
   expect not make_plan(random_district(1, 6, 200), [], 0).is_cheapest
+}
+
+fn times(grid: [List<Size>], factor: Int) -> List<List<Size>> {
+  grid.map(row => row.map(number => Size(number * factor)))
+}
+
+// district.survey refuses anything dearer than this. The sample's own prices are at most 19 cents.
+test "no sum overflows at the highest prices that are allowed" {
+  sample = random_district(each(0..5), 4, 12)
+  crowd = each(1, 1000, 1_000_000)
+  scale = sample.students() * crowd + 1
+  markup = ((1 << 60) / scale / scale - 1) / 19
+  district = District {
+    ..sample,
+    editions: sample.editions.map(edition => Edition { ..edition, price: edition.price * markup }),
+    classes: sample.classes.map(class => Class { ..class, students: class.students * crowd }),
+    owned: times(sample.owned, crowd),
+    usable: times(sample.usable, crowd),
+    transfer_prices: times(sample.transfer_prices, markup),
+  }
+
+  answer = make_plan(district, [], 1)
+  expect answer.is_cheapest
+  expect plan.cost(district, answer.deliveries).total() == best_score(sample).0 * crowd * markup
 }
