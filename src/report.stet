@@ -23,14 +23,17 @@ pub fn text(district: District, answer: Answer, old_plan: [Delivery]) -> Text {
     rules.no_plan_costs_less(district, rules.cost(district, answer.deliveries))
   }
 
-  // The tables are laid out from the rows of that plan, and of no other.
+  // The report has the rows of that plan and of no other, and then the verdicts on the two plans.
   claim any lay_out(shown) returned tables {
-    sections.shows(shown, district, answer.deliveries, old_plan) and result.starts_with(tables)
+    sections.shows(shown, district, answer.deliveries, old_plan)
+      and result
+        == tables + "\n" + new_verdict(answer) + old_verdict(district, answer.deliveries, old_plan)
   }
 
   lay_out(Sections(district, answer.deliveries, old_plan))
     + "\n"
-    + verdict(district, answer, old_plan)
+    + new_verdict(answer)
+    + old_verdict(district, answer.deliveries, old_plan)
 }
 
 fn lay_out(shown: Sections) -> Text {
@@ -55,22 +58,31 @@ fn packing_lists(lists: [PackingList]) -> Text {
   if shown.is_empty() { section("Packing lists", [], [], []) } else { shown.join("\n") }
 }
 
-fn verdict(district: District, answer: Answer, old_plan: [Delivery]) -> Text {
-  proved require rules.fits(district, old_plan)
+fn new_verdict(answer: Answer) -> Text {
+  claim result.starts_with("No valid plan costs less") == answer.is_cheapest
 
-  var lines: Text = if answer.is_cheapest {
+  if answer.is_cheapest {
     "No valid plan costs less than the new one.\n"
   } else {
     "The new plan is the cheapest that was found. A higher --effort may find a cheaper one.\n"
   }
+}
+
+fn old_verdict(district: District, deliveries: [Delivery], old_plan: [Delivery]) -> Text {
+  proved require rules.fits(district, old_plan)
+  claim result.starts_with("The old plan is valid") == rules.is_valid(district, old_plan)
 
   faults = plan.faults(district, old_plan)
   if faults.is_empty() {
-    saving = plan.cost(district, old_plan).total() - plan.cost(district, answer.deliveries).total()
-    return lines + "The old plan is valid too. The new one saves {dollars(saving)}.\n"
+    saving = plan.cost(district, old_plan).total() - plan.cost(district, deliveries).total()
+    return "The old plan is valid too. The new one saves {dollars(saving)}.\n"
   }
 
-  lines.add("The old plan isn't valid, so its cost sets no limit:\n")
+  "The old plan isn't valid, so its cost sets no limit:\n" + fault_lines(district, faults)
+}
+
+fn fault_lines(district: District, faults: [Fault]) -> Text {
+  var lines = ""
   for fault in faults.first_items(most_faults_shown) {
     lines.add("  {printf.replace_control_chars(describe(district, fault))}\n")
   }

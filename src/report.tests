@@ -28,6 +28,11 @@ test "an invalid old plan's faults are listed" {
   expect beside([deliver(0, 1, :school(0), 10)]).ends_with(ending)
 }
 
+test "a single fault makes the old plan invalid" {
+  expect beside(good_plan()[..3])
+    .ends_with("sets no limit:\n  Bell at South gets too few copies.\n")
+}
+
 test "a long list of faults is cut short" {
   district = random_district(1, 3, 13)
   expect text(district, planner.make_plan(district, [], 0), []).ends_with("  And 3 more.\n")
