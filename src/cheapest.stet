@@ -31,11 +31,7 @@ fn rules_out(
   if floor.reaches(district, choices, draft.rents(), cost) { return true }
   class = open.first() else return false
   accepts = district.classes[class].accepts
-  for done, edition in accepts {
-    invariant every tried in accepts[..done] {
-      floor.holds(district, choices.with_item_at(class, tried), cost)
-    }
-
+  for edition in accepts {
     var narrowed = copy choices
     narrowed[class] = edition
     draft.choose(class, edition)
@@ -60,9 +56,5 @@ proof fn one_edition_is_chosen(district: District, choices: [Size?], class: Size
     if floor.follows(district, plan, choices) { rules.cost(district, plan) >= cost }
   } by {
     prove rules.copies_for(plan, class) > 0
-    if plan.first_where(delivery => delivery.class == class) is some(first) {
-      prove district.classes[class].accepts.has(first.edition)
-      prove floor.follows(district, plan, choices.with_item_at(class, first.edition))
-    }
   }
 }

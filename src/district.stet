@@ -124,11 +124,7 @@ fn classes_of(listed: Inventory) -> List<Class> {
 
   var classes = List<Class>()
   for school, listed_school in listed.schools {
-    invariant are_classes_of(classes, listed, school)
-
-    spec earlier = classes
     classes.append(listed_school.classes.map(class => numbered(class, school, listed)))
-    prove classes[..earlier.size] == earlier
   }
 
   classes

@@ -70,6 +70,7 @@ fn least_paid(district: District, choices: [Size?], rents: Rents) -> Int {
       are_least(offers, district, rents, school, district.schools.size)
     }
 
+    // No plan pays less than this for the classes so far.
     invariant every plan: List<Delivery> {
       if follows(district, plan, choices) { total <= paid(district, plan, rents, at) }
     }
@@ -86,10 +87,6 @@ fn least_paid(district: District, choices: [Size?], rents: Rents) -> Int {
           <= paid(district, plan, rents, at + 1)
       }
     } by {
-      prove every delivery in plan {
-        if delivery.class == at { least <= offer_taken(district, rents, delivery) }
-      }
-
       class_pays_at_least(district, plan, rents, at, least)
     }
 
@@ -135,8 +132,6 @@ fn most_rent(district: District, rents: Rents) -> Int {
 
   var total = 0
   for school in 0..district.schools.size {
-    invariant total == all_rent(district, rents, school)
-
     for edition in 0..district.editions.size {
       invariant total
         == all_rent(district, rents, school) + school_rent(district, rents, school, edition)

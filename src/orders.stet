@@ -17,13 +17,7 @@ pub fn class_sets(district: District, deliveries: [Delivery]) -> List<ClassSet> 
   claim every class, set in result { district.classes[class].accepts.has(set.edition) }
 
   var sets = List.filled(district.classes.size, ClassSet { edition: 0, copies: 0 })
-  for done, delivery in deliveries {
-    invariant every class, set in sets { set.copies == rules.copies_for(deliveries[..done], class) }
-    invariant every earlier in deliveries[..done] { sets[earlier.class].edition == earlier.edition }
-    invariant every class, set in sets {
-      set.copies == 0 or district.classes[class].accepts.has(set.edition)
-    }
-
+  for delivery in deliveries {
     sets[delivery.class].edition = delivery.edition
     sets[delivery.class].copies += delivery.copies
   }

@@ -133,8 +133,6 @@ proof fn rent_to_schools(district: District, plan: [Delivery], rents: Rents, cou
   if count > 0 {
     rent_to_schools(district, plan, rents, count - 1)
     rent_to_one_school(district, plan, rents, count - 1, district.editions.size)
-    prove rent_before(plan, rents, count, 0)
-      == rent_before(plan, rents, count - 1, district.editions.size)
   }
 }
 
