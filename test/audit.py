@@ -238,5 +238,9 @@ def main():
     check(make_district(8, 60, 1.02))
     check(make_district(9, 400, 1.02), "--effort", "2")
 
+    district = make_district(1, 400, 1.02)
+    purchases = tables_of(run(district, "--effort", "1"))["Purchases"]
+    assert not purchases, f"a district with enough books is told to place {len(purchases)} orders"
+
 
 main()
