@@ -61,6 +61,28 @@ test "a district of 25 classes gets a plan that's confirmed as the cheapest" {
   expect plan.cost(district, answer.deliveries).total() == best_score(district).0
 }
 
+type ManySchools = Int where 1 <= it <= 30
+
+// The stock is what one hidden choice of editions needs, and a set to spare of each, but it's at
+// the wrong schools. One book costs more than any amount of freight.
+test "a district with enough books buys none, even at the lowest effort" (
+  seed: u32,
+  schools: ManySchools,
+) {
+  set_time_limit(120s)
+  sample = random_district(seed, schools, 80)
+  var rng = random.new(seed), stock = List.filled(schools, List.filled(3, Size(0)))
+  for edition in 0..3 { stock[rng.below(schools)][edition] += 15 }
+  for class in sample.classes {
+    stock[rng.below(schools)][class.accepts[class.accepts.size - 1]] += class.students
+  }
+
+  editions =
+    sample.editions.map(edition => Edition { ..edition, price: 10_000 + 1000 * edition.price })
+  district = District { ..sample, editions, owned: stock, usable: stock }
+  expect plan.cost(district, make_plan(district, [], 0).deliveries).purchases == 0
+}
+
 test "an old plan that's cheaper by breaking the rules isn't followed" {
   mixed = good_plan()[..3] + [deliver(1, 0, :school(0), 1)]
   expect plan.cost(two_schools(), mixed).total() == 600

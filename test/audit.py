@@ -5,6 +5,7 @@ It works from the district's file and the printed text, and shares only the old 
 with the program. It runs that on its own counts and prices, and then judges and prices the old plan.
 Given a number of schools, and any options for the program, it audits one district of that size.
 """
+import itertools
 import json
 import math
 import os
@@ -124,6 +125,26 @@ def judge_old_plan(classes, usable, freight):
     return [shipping, purchases, shipping + purchases], faults
 
 
+def least_purchases(classes, usable):
+    """What would have to be bought even if freight were free, and classes could mix accepted editions.
+
+    Give each edition's copies a worth, up to their price. What the classes need is then worth at
+    least so much, and whatever the district's stock falls short of that has to be bought.
+    """
+    needs, stock = Counter(), Counter()
+    for _, class_ in classes:
+        needs[frozenset(class_["accepts"])] += class_["students"]
+    for (_, edition), copies in usable.items():
+        stock[edition] += copies
+
+    def shortfall(worth):
+        needed = sum(students * min(worth[edition] for edition in accepts) for accepts, students in needs.items())
+        return needed - sum(copies * worth[edition] for edition, copies in stock.items())
+
+    options = ([worth for worth in (0, *EDITIONS.values()) if worth <= price] for price in EDITIONS.values())
+    return max(shortfall(dict(zip(EDITIONS, worths))) for worths in itertools.product(*options))
+
+
 def audit_verdict(report, new_cost, old_cost, faults):
     _search, verdict, *reasons = (line.strip() for line in report.split("\n\n")[-1].splitlines())
     if not faults:
@@ -171,6 +192,11 @@ def audit(district, report):
         assert number(each) == EDITIONS[edition] and number(cost) == number(copies) * number(each)
         bought[receiver, edition] += number(copies)
         purchases += number(cost)
+
+    # Keeping classes whole can take up to one more class's set of each edition.
+    largest_class = max((class_["students"] for _, class_ in classes), default=0)
+    needless = purchases - least_purchases(classes, usable)
+    assert 0 <= needless <= largest_class * sum(EDITIONS.values()), f"{needless} cents go on needless books"
 
     accounts = {}
     for shelf in ((school["name"], edition) for school in district["schools"] for edition in EDITIONS):
