@@ -2,19 +2,29 @@
 // first keeps some that make things worse, since a better plan often lies behind a worse one.
 import random
 import ./district { District }
-import ./draft { Draft }
 import ./supply
+
+// An edition for each class, and what that weighs. A Draft's weight is exact, and a Sketch's is
+// rough but quick. draft.stet says what the members mean.
+pub trait Choices {
+  all(self) -> List<Size>  // by class
+  edition_of(self, class: Size) -> Size
+  weight(self) -> Int
+  work(self) -> Int
+  marginal_weight(self, class: Size, edition: Size) -> Int
+  change(edit self, class: Size, edition: Size)
+  trade(edit self, one: Size, other: Size)
+}
 
 // One class takes another edition, or two classes trade theirs. When an edition is scarce, only a
 // trade avoids buying a whole set.
 type Move = change(class: Size, edition: Size) | trade(Size, Size)
 
 // What picking a move is counted as, in the units of Draft.work.
-const work_per_move = 100
+pub const work_per_move = 100
 
-// Replaces a complete draft with the lightest one that's found within `budget` work.
-pub fn improve(edit draft: Draft, budget: Int) {
-  district = draft.district
+// Replaces the choices with the lightest that are found within `budget` work.
+pub fn improve(district: District, edit choices: any Choices, budget: Int) {
   var open = List<Size>(), open_by_school = List.filled(district.schools.size, List<Size>())
   for class, wanted in district.classes {
     if wanted.accepts.size == 1 { continue }
@@ -24,19 +34,19 @@ pub fn improve(edit draft: Draft, budget: Int) {
 
   if open.is_empty() { return }
 
-  var rng = random.new(1), best = draft.editions, best_weight = draft.weight(), spent = 0
+  var rng = random.new(1), best = choices.all(), best_weight = choices.weight(), spent = 0
   (hottest, coldest) = temperatures(district)
   while spent < budget {
     spent += work_per_move
-    move = pick_move(draft, open, open_by_school, edit rng) else continue
+    move = pick_move(district, choices, open, open_by_school, edit rng) else continue
     temperature = hottest * (coldest / hottest).pow(F64(spent) / F64(budget))
-    work_before = draft.work()
-    try_move(edit draft, move, -temperature * (1.0 - rng.float()).ln())
-    spent += draft.work() - work_before
-    if draft.weight() < best_weight { (best, best_weight) = (draft.editions, draft.weight()) }
+    work_before = choices.work()
+    try_move(edit choices, move, -temperature * (1.0 - rng.float()).ln())
+    spent += choices.work() - work_before
+    if choices.weight() < best_weight { (best, best_weight) = (choices.all(), choices.weight()) }
   }
 
-  draft.choose_all(best)
+  for class, edition in best { choices.change(class, edition) }
 }
 
 // It starts hot enough to buy a few needless books, and ends too cold to send one.
@@ -56,14 +66,15 @@ fn temperatures(district: District) -> (F64, F64) {
 
 // Returns none if the dice name a move that changes nothing, or that a teacher wouldn't accept.
 fn pick_move(
-  draft: Draft,
+  district: District,
+  choices: any Choices,
   open: [Size],
   open_by_school: [List<Size>],
   edit rng: random.Rng,
 ) -> Move? {
-  classes = draft.district.classes
+  classes = district.classes
   class = try rng.choice(open)
-  current = draft.edition_of(class)
+  current = choices.edition_of(class)
   kind = rng.below(4)
   if kind == 0 {
     edition = try rng.choice(classes[class].accepts)
@@ -71,45 +82,46 @@ fn pick_move(
   }
 
   partner = try rng.choice(if kind == 1 { open_by_school[classes[class].school][..] } else { open })
-  offered = draft.edition_of(partner)
+  offered = choices.edition_of(partner)
   is_accepted = classes[class].accepts.has(offered) and classes[partner].accepts.has(current)
   if offered != current and is_accepted { :trade(class, partner) } else { none }
 }
 
 // Makes the move, unless that would add more weight than `tolerance`.
-fn try_move(edit draft: Draft, move: Move, tolerance: F64) {
+fn try_move(edit choices: any Choices, move: Move, tolerance: F64) {
   // Most moves are ruled out here, with no shipments to repair.
-  if F64(least_rise(draft, move)) > tolerance { return }
+  if F64(least_rise(choices, move)) > tolerance { return }
 
-  before = draft.weight()
-  undo = make_move(edit draft, move)
-  if F64(draft.weight() - before) > tolerance { _ = make_move(edit draft, undo) }
+  before = choices.weight()
+  undo = make_move(edit choices, move)
+  if F64(choices.weight() - before) > tolerance { _ = make_move(edit choices, undo) }
 }
 
 // Returns the move that undoes it.
-fn make_move(edit draft: Draft, move: Move) -> Move {
+fn make_move(edit choices: any Choices, move: Move) -> Move {
   match move {
     :change(class, edition) => {
-      before = draft.edition_of(class)
-      draft.choose(class, edition)
+      before = choices.edition_of(class)
+      choices.change(class, edition)
       :change(class, before)
     }
     :trade(one, other) => {
-      draft.trade(one, other)
+      choices.trade(one, other)
       move
     }
   }
 }
 
 // The move adds at least this much weight.
-fn least_rise(draft: Draft, move: Move) -> Int {
+fn least_rise(choices: any Choices, move: Move) -> Int {
   match move {
     :change(class, edition) => {
-      draft.marginal_weight(class, edition) - draft.marginal_weight(class, draft.edition_of(class))
+      choices.marginal_weight(class, edition)
+        - choices.marginal_weight(class, choices.edition_of(class))
     }
     :trade(one, other) => {
-      least_rise(draft, :change(one, draft.edition_of(other)))
-        + least_rise(draft, :change(other, draft.edition_of(one)))
+      least_rise(choices, :change(one, choices.edition_of(other)))
+        + least_rise(choices, :change(other, choices.edition_of(one)))
     }
   }
 }

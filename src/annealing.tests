@@ -1,3 +1,4 @@
+import ./draft { Draft }
 import ./exhaustive
 import ./plan
 import ./samples { first_choices, random_district }
@@ -5,7 +6,7 @@ import ./samples { first_choices, random_district }
 fn annealed(district: District, budget: Int) -> Draft {
   var draft = Draft(district)
   draft.choose_all(first_choices(district))
-  improve(edit draft, budget)
+  improve(district, edit draft, budget)
   draft
 }
 

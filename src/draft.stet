@@ -1,4 +1,5 @@
 // A choice of editions for some or all of the classes, with the cheapest shipments for that choice.
+import ./annealing { Choices }
 import ./district { District }
 import ./floor { Rent, Rents }
 import ./plan { Delivery }
@@ -16,19 +17,6 @@ pub fn Draft.new(district: District) -> Draft {
     editions: List.filled(district.classes.size, none),
     supplies: List.filled_by(district.editions.size, edition => Supply(district, edition)),
   }
-}
-
-// The lighter of two drafts costs less, or else costs the same and moves fewer books.
-pub fn Draft.weight(self) -> Int { @supplies.sum(supply => supply.weight) }
-
-// Stands in for the time spent, so that a district gets the same plan on every machine.
-pub fn Draft.work(self) -> Int { @supplies.sum(supply => supply.work) }
-
-// Giving a class this edition adds at least this weight, and taking it away saves at most this. The
-// bounds for several changes can be added together.
-pub fn Draft.marginal_weight(self, class: Size, edition: Size) -> Int {
-  wanted = @district.classes[class]
-  wanted.students * @supplies[edition].marginal_weight(wanted.school)
 }
 
 // The rents that give the highest floor under the cost of these choices.
@@ -56,29 +44,8 @@ pub fn Draft.choose(edit self, class: Size, edition: Size?) {
   @editions[class] = edition
 }
 
-// Two classes trade editions.
-pub fn Draft.trade(edit self, one: Size, other: Size) {
-  (first, second) = (@edition_of(one), @edition_of(other))
-  school = @district.classes[one].school
-  if school != @district.classes[other].school {
-    @choose(one, second)
-    return @choose(other, first)
-  }
-
-  // Within a school, only the difference in their sizes has to be shipped.
-  difference = @district.classes[one].students - @district.classes[other].students
-  (shrinking, growing) = if difference > 0 { (first, second) } else { (second, first) }
-  @supplies[shrinking].change_demand(school, -difference.abs())
-  @supplies[growing].change_demand(school, difference.abs())
-  @editions.swap(one, other)
-}
-
 pub fn Draft.choose_all(edit self, editions: [Size?]) {
   for class, edition in editions { @choose(class, edition) }
-}
-
-pub fn Draft.edition_of(self, class: Size) -> Size {
-  @editions[class] else panic("the class has been given an edition")
 }
 
 // Shares out what each school gets among its classes, which all need to have an edition.
@@ -102,4 +69,43 @@ pub fn Draft.deliveries(self) -> List<Delivery> {
   }
 
   deliveries
+}
+
+pub Draft is Choices {
+  fn all(self) -> List<Size> { List.filled_by(@editions.size, class => @edition_of(class)) }
+  fn change(edit self, class: Size, edition: Size) { @choose(class, edition) }
+
+  fn edition_of(self, class: Size) -> Size {
+    @editions[class] else panic("the class has been given an edition")
+  }
+
+  // The lighter of two drafts costs less, or else costs the same and moves fewer books.
+  fn weight(self) -> Int { @supplies.sum(supply => supply.weight) }
+
+  // Stands in for the time spent, so that a district gets the same plan on every machine.
+  fn work(self) -> Int { @supplies.sum(supply => supply.work) }
+
+  // Giving a class this edition adds at least this weight, and taking it away saves at most this.
+  // The bounds for several changes can be added together.
+  fn marginal_weight(self, class: Size, edition: Size) -> Int {
+    wanted = @district.classes[class]
+    wanted.students * @supplies[edition].marginal_weight(wanted.school)
+  }
+
+  // Two classes trade editions.
+  fn trade(edit self, one: Size, other: Size) {
+    (first, second) = (@edition_of(one), @edition_of(other))
+    school = @district.classes[one].school
+    if school != @district.classes[other].school {
+      @choose(one, second)
+      return @choose(other, first)
+    }
+
+    // Within a school, only the difference in their sizes has to be shipped.
+    difference = @district.classes[one].students - @district.classes[other].students
+    (shrinking, growing) = if difference > 0 { (first, second) } else { (second, first) }
+    @supplies[shrinking].change_demand(school, -difference.abs())
+    @supplies[growing].change_demand(school, difference.abs())
+    @editions.swap(one, other)
+  }
 }

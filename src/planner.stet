@@ -6,6 +6,7 @@ import ./draft { Draft }
 import ./exhaustive
 import ./plan { Delivery }
 import ./rules
+import ./sketch { Sketch }
 
 // How long to search for, as a percentage of the usual.
 pub type Effort = Int where 0 <= it <= 1_000_000
@@ -25,8 +26,8 @@ pub fn make_plan(district: District, old_plan: [Delivery], effort: Effort) -> An
     rules.no_plan_costs_less(district, rules.cost(district, result.deliveries))
   }
 
-  var draft = Draft(district)
-  answer = search(edit draft, old_plan, effort)
+  var draft = first_draft(district, old_plan)
+  answer = search(edit draft, district, effort)
   if not plan.fits(district, answer.deliveries)
       or not plan.faults(district, answer.deliveries).is_empty() {
     panic("the search made an invalid plan")
@@ -48,28 +49,46 @@ pub fn make_plan(district: District, old_plan: [Delivery], effort: Effort) -> An
   answer
 }
 
-// It starts from the old plan's editions, with the cheapest shipments for them, and keeps only
-// what's better. That's why it can't end up costing more than a valid old plan.
-fn search(edit draft: Draft, old_plan: [Delivery], effort: Effort) -> Answer {
-  district = draft.district
-  draft.choose_all(starting_editions(district, old_plan))
-  annealing.improve(edit draft, annealing_budget(district) / 100 * effort)
+// Keeps only what's better than the draft that it's given.
+fn search(edit draft: Draft, district: District, effort: Effort) -> Answer {
+  annealing.improve(district, edit draft, annealing_budget(district) / 100 * effort)
   is_cheapest = exhaustive.improve(edit draft, exhaustive_budget / 100 * effort)
   Answer { deliveries: draft.deliveries(), is_cheapest }
 }
 
+// It's no worse than the old plan's editions with the cheapest shipments for them, which is why the
+// search can't end up costing more than a valid old plan.
+//
+// In a large district, a draft changes too slowly for the search to match the editions to the
+// stock. So a sketch does that first, and gets the same number of moves at any effort.
+fn first_draft(district: District, old_plan: [Delivery]) -> Draft {
+  old_editions = starting_editions(district, old_plan)
+  var rough = Sketch(district, old_editions)
+  annealing.improve(district, edit rough, district.classes.size * sketching_per_class)
+  (kept, sketched) = (draft_of(district, old_editions), draft_of(district, rough.all()))
+  if sketched.weight() < kept.weight() { sketched } else { kept }
+}
+
+fn draft_of(district: District, editions: [Size]) -> Draft {
+  var draft = Draft(district)
+  for class, edition in editions { draft.choose(class, edition) }
+  draft
+}
+
 // For each class, the accepted edition that the old plan gives it most of.
-fn starting_editions(district: District, old_plan: [Delivery]) -> List<Size?> {
+fn starting_editions(district: District, old_plan: [Delivery]) -> List<Size> {
   var copies = List.filled(district.classes.size, List.filled(district.editions.size, 0))
   for delivery in old_plan { copies[delivery.class][delivery.edition] += delivery.copies }
   List.filled_by(district.classes.size, class => {
     district.classes[class].accepts.max_by(edition => copies[class][edition])
+      else panic("a class accepts at least one edition")
   })
 }
 
 // Budgets are in the units of Draft.work, of which a processor does about a billion a second.
 const exhaustive_budget = 1_000_000_000
 const most_annealing = 60_000_000_000
+const sketching_per_class = 1000 * annealing.work_per_move
 
 // Each class needs its share of the moves, and a move takes longer when there are more schools.
 fn annealing_budget(district: District) -> Int {

@@ -42,6 +42,15 @@ test "even with no search, it costs no more than a valid old plan" (
   expect plan.cost(district, answer.deliveries).total() <= plan.cost(district, old_plan).total()
 }
 
+// The sketch beats most random plans, but knows nothing of distances, so it seldom matches this
+// one.
+test "even with no search, it matches an old plan that's the cheapest" (seed: u32) {
+  district = random_district(seed, 4, 10)
+  best = make_plan(district, [], 1).deliveries
+  answer = make_plan(district, best, 0)
+  expect plan.cost(district, answer.deliveries).total() == plan.cost(district, best).total()
+}
+
 test "a small district gets the cheapest plan" (
   seed: u32,
   schools: SchoolCount,
@@ -103,8 +112,16 @@ test "an old plan's spare copies aren't kept, even if they're free" {
 }
 
 test "a plan isn't called the cheapest unless the search finished" {
-  expect not make_plan(random_district(1, 6, 40), [], 0).is_cheapest
   expect not make_plan(random_district(1, 6, 200), [], 0).is_cheapest
+}
+
+// The sketch happens on the cheapest plan for the first of these, and not for the others.
+test "with no search, only the cheapest plan is called so" {
+  set_time_limit(120s)
+  district = random_district(each(1..=4), 6, 40)
+  answer = make_plan(district, [], 0)
+  cost = plan.cost(district, answer.deliveries).total()
+  expect answer.is_cheapest == (cost == best_score(district).0)
 }
 
 fn times(grid: [List<Size>], factor: Int) -> List<List<Size>> {
