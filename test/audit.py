@@ -67,6 +67,14 @@ def with_one_edition(district):
     return district
 
 
+def with_few_choices(district, count):
+    """Only the first `count` classes have a choice of editions."""
+    classes = [class_ for school in district["schools"] for class_ in school["classes"]]
+    for position, class_ in enumerate(classes):
+        class_["accepts"] = list(EDITIONS) if position < count else [list(EDITIONS)[position % 3]]
+    return district
+
+
 def tables_of(report):
     """Each section's rows, by its title."""
     tables = {}
@@ -235,6 +243,15 @@ def check(district, *options):
     return new, old, is_old_valid
 
 
+def check_is_quick(district):
+    """It should take about a second at the usual effort. The limit allows for a busy machine."""
+    start = time.monotonic()
+    report = run(district)
+    seconds = time.monotonic() - start
+    assert seconds < 15, f"{len(district['schools'])} schools with little to decide took {seconds:.0f} s"
+    audit(district, report)
+
+
 def main():
     if len(sys.argv) > 1:
         check(make_district(1, int(sys.argv[1]), 1.02), *sys.argv[2:])
@@ -267,6 +284,8 @@ def main():
     district = make_district(1, 400, 1.02)
     purchases = tables_of(run(district, "--effort", "1"))["Purchases"]
     assert not purchases, f"a district with enough books is told to place {len(purchases)} orders"
+
+    check_is_quick(with_few_choices(make_district(1, 400, 1.02), 1))
 
 
 main()
