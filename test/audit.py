@@ -75,6 +75,14 @@ def with_few_choices(district, count):
     return district
 
 
+def with_plenty(district):
+    """Every school has enough of every edition for all of its classes."""
+    for school in district["schools"]:
+        students = sum(class_["students"] for class_ in school["classes"])
+        school["books"] = [{"edition": edition, "condition": "good", "copies": students} for edition in EDITIONS]
+    return district
+
+
 def tables_of(report):
     """Each section's rows, by its title."""
     tables = {}
@@ -285,7 +293,10 @@ def main():
     purchases = tables_of(run(district, "--effort", "1"))["Purchases"]
     assert not purchases, f"a district with enough books is told to place {len(purchases)} orders"
 
-    check_is_quick(with_few_choices(make_district(1, 400, 1.02), 1))
+    # The time goes by what there is to decide, and not by the size of the district.
+    check_is_quick(with_plenty(make_district(1, 400, 1.02)))
+    for seed, (count, copies_per_student) in enumerate(itertools.product((0, 1, 4), (0.9, 1.02, 2.5))):
+        check_is_quick(with_few_choices(make_district(seed, 400, copies_per_student), count))
 
 
 main()
