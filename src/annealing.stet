@@ -36,7 +36,9 @@ pub fn improve(district: District, edit choices: any Choices, budget: Int) {
 
   var rng = random.new(1), best = choices.all(), best_weight = choices.weight(), spent = 0
   (hottest, coldest) = temperatures(district)
-  while spent < budget {
+
+  // Nothing is lighter than a plan in which every copy stays where it is.
+  while spent < budget and best_weight > 0 {
     spent += work_per_move
     move = pick_move(district, choices, open, open_by_school, edit rng) else continue
     temperature = hottest * (coldest / hottest).pow(F64(spent) / F64(budget))

@@ -64,7 +64,7 @@ fn search(edit draft: Draft, district: District, effort: Effort) -> Answer {
 fn first_draft(district: District, old_plan: [Delivery]) -> Draft {
   old_editions = starting_editions(district, old_plan)
   var rough = Sketch(district, old_editions)
-  annealing.improve(district, edit rough, district.classes.size * sketching_per_class)
+  annealing.improve(district, edit rough, open_class_count(district) * sketching_per_class)
   (kept, sketched) = (draft_of(district, old_editions), draft_of(district, rough.all()))
   if sketched.weight() < kept.weight() { sketched } else { kept }
 }
@@ -90,7 +90,10 @@ const exhaustive_budget = 1_000_000_000
 const most_annealing = 60_000_000_000
 const sketching_per_class = 1000 * annealing.work_per_move
 
-// Each class needs its share of the moves, and a move takes longer when there are more schools.
+// Each class that has a choice needs its share of the moves, and a move takes longer when there are
+// more schools.
 fn annealing_budget(district: District) -> Int {
-  min(district.classes.size * (district.schools.size + 50) * 100_000, most_annealing)
+  min(open_class_count(district) * (district.schools.size + 50) * 100_000, most_annealing)
 }
+
+fn open_class_count(district: District) -> Size { exhaustive.open_classes(district).size }
