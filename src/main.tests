@@ -56,6 +56,22 @@ test "a small district's file gets a plan that's confirmed as the cheapest" (see
   expect output.contains("\nNo valid plan costs less than the new one.\n")
 }
 
+test "a plan that costs nothing is called the cheapest, however many classes have a choice" {
+  classes = List.filled_by(
+    49,
+    at => `{"name": "AT", "students": 1, "accepts": ["a", "b"]}`.replace("AT", "{at}"),
+  )
+  template = `
+    {"editions": [{"name": "a", "price": 50}, {"name": "b", "price": 50}],
+     "freight": {"per_copy": 1, "per_copy_mile": 0},
+     "schools": [{"name": "Adams", "latitude": 0, "longitude": 0,
+       "books": [{"edition": "a", "copies": 49}], "classes": [CLASSES]}]}
+    `
+  expect run_on(template.replace("CLASSES", classes.join(", "))) == 0
+  expect Stdout.out.contains("  New      $0.00      $0.00  $0.00\n")
+  expect Stdout.out.contains("\nNo valid plan costs less than the new one.\n")
+}
+
 test "a mistake in the file is exit code 1" {
   expect run_on(riverside.replace("Baker", "Adams")) == 1 and Stdout.out == ""
   expect Log.lines == [`one-edition: district.json: two schools are named "Adams"`]
