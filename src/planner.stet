@@ -26,6 +26,8 @@ pub fn make_plan(district: District, old_plan: [Delivery], effort: Effort) -> An
     rules.no_plan_costs_less(district, rules.cost(district, result.deliveries))
   }
 
+  claim result.is_cheapest or rules.cost(district, result.deliveries) > 0
+
   var draft = first_draft(district, old_plan)
   answer = search(edit draft, district, effort)
   if not plan.fits(district, answer.deliveries)

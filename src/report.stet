@@ -23,6 +23,9 @@ pub fn text(district: District, answer: Answer, old_plan: [Delivery]) -> Text {
     rules.no_plan_costs_less(district, rules.cost(district, answer.deliveries))
   }
 
+  // Nobody is told to look for a plan that's cheaper than free.
+  proved require answer.is_cheapest or rules.cost(district, answer.deliveries) > 0
+
   // The report has the rows of that plan and of no other, and then the verdicts on the two plans.
   claim any lay_out(shown) returned tables {
     sections.shows(shown, district, answer.deliveries, old_plan)
