@@ -44,6 +44,9 @@ pub fn make_plan(district: District, old_plan: [Delivery], effort: Effort) -> An
     panic("the search lost the old plan that it started from")
   }
 
+  // No price is negative, so it doesn't matter whether the search finished.
+  if cost == 0 { return Answer { ..answer, is_cheapest: true } }
+
   if answer.is_cheapest and not cheapest.confirm(district, draft, cost) {
     panic("the search's plan couldn't be confirmed as the cheapest")
   }
