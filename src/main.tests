@@ -1,7 +1,10 @@
 // These tests run the real main, with a fake disk and fake streams.
 import glue
 import json
+import sim
 import system { FakeDisk, FakeEnv, FakeLog, FakeStdout }
+import ./inventory { Inventory }
+import ./plan { Delivery }
 import ./samples { random_inventory }
 
 const riverside: [u8] = embed "../examples/riverside.json"
@@ -101,4 +104,33 @@ test "an exception in any stage of the old module is exit code 4" {
 
   expect run_on(riverside) == 4 and Stdout.out == ""
   expect Log.lines == ["one-edition: the old module failed: KeyError"]
+}
+
+// A call of the real module panics if Python dies, or returns a number that doesn't fit the
+// result's type, such as a price of -1 or 1.5 cents.
+type CrashingModule { stage: Stage }
+
+CrashingModule is OldModule {
+  fn count_usable(self, listed: Inventory) -> List<List<Size>> {
+    if @stage is :counting { panic("Python died") }
+    List.filled(listed.schools.size, List.filled(listed.editions.size, Size(0)))
+  }
+
+  fn price_transfers(self, listed: Inventory) -> List<List<Size>> {
+    if @stage is :pricing { panic("Python died") }
+    List.filled(listed.schools.size, List.filled(listed.schools.size, Size(0)))
+  }
+
+  fn fill_shortages(self, _listed: Inventory) -> List<Delivery> { panic("Python died") }
+}
+
+test "a crash in any stage of the old module is exit code 4" {
+  sim.allow_panics(1)
+  with OldModule = CrashingModule { stage: each(Stage.all) } {
+    expect run_on(riverside) == 4 and Stdout.out == ""
+  }
+
+  expect Log.lines == [
+    "one-edition: the old module failed: it crashed, or gave a number that's fractional or out of range",
+  ]
 }
