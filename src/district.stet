@@ -95,12 +95,12 @@ pub fn survey(listed: Inventory) -> District {
     listed.editions.map(edition => Edition { name: edition.name, price: edition.price.units })
   owned = listed.schools.map(school => editions.map(edition => copies_owned(school, edition.name)))
 
-  usable = OldModule.count_usable(listed)
+  usable = old_module.contained(() => OldModule.count_usable(listed))
   if not is_within(usable, owned) {
     fail WrongAnswer { what: "its count of usable copies doesn't fit the books that are owned" }
   }
 
-  transfer_prices = OldModule.price_transfers(listed)
+  transfer_prices = old_module.contained(() => OldModule.price_transfers(listed))
   if not is_grid(transfer_prices, schools.size, schools.size) {
     fail WrongAnswer { what: "it didn't give one price for each pair of schools" }
   }
