@@ -69,8 +69,13 @@ fn search(edit draft: Draft, district: District, effort: Effort) -> Answer {
 fn first_draft(district: District, old_plan: [Delivery]) -> Draft {
   old_editions = starting_editions(district, old_plan)
   var rough = Sketch(district, old_editions)
+  least_old_weight = rough.weight()
   annealing.improve(district, edit rough, open_class_count(district) * sketching_per_class)
-  (kept, sketched) = (draft_of(district, old_editions), draft_of(district, rough.all()))
+  sketched = draft_of(district, rough.all())
+
+  // A large draft takes many seconds to solve, and never weighs less than its sketch.
+  if rough.all() == old_editions or sketched.weight() <= least_old_weight { return sketched }
+  kept = draft_of(district, old_editions)
   if sketched.weight() < kept.weight() { sketched } else { kept }
 }
 
