@@ -4,8 +4,9 @@
 - **Where is the old Python module?** It didn't come with the spec, so old/textbooks.py is a stand-in, written from the spec's description. Its grades of wear, its freight formula and the details of how it fills shortages are guesses. If the real one turns up, put it in old/ and adapt src/old_module.py, the only file that calls it.
 - **Which of its stages are replaced?** We read "that stage" as filling the shortages. Python still counts the usable copies and prices the transfers, for both plans.
 - **What is a "valid" old plan?** We take it to be one that keeps rules 1 to 3 below, even if it gives a class spare copies. An old plan that mixes editions may be cheaper than any valid plan, so its cost is shown but sets no limit.
-- **Can every edition still be bought?** We assume so, in any quantity, at one price that includes delivery. So there is always a plan. For one that's out of print, give a price high enough to make it a last resort.
+- **Can every edition still be bought?** We assume so, in any quantity, at one price that includes delivery. So there is always a plan. For one that's out of print, give a price high enough to make it a last resort, such as $9,999. The highest price that's allowed, a billion, gets a district of over 3,394 students refused.
 - **Is there a charge for each trip?** We assume not. A transfer is priced by the copy.
+- **Is a good plan enough where the best can't be confirmed?** We assume so, since the spec only limits the cost by a valid old plan's. The file doesn't say which edition each class has now, so the search can miss a plan in which nothing moves. One district of 30 schools, each with exactly the books that it needed, was told to spend about $230 on freight. A second run, after a plan has been carried out, may also ship a few more books. If that matters, the file could name each class's present edition for the search to start from.
 
 ## Rules that must always hold
 1. Every class gets a copy for each of its students.
