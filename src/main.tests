@@ -9,6 +9,7 @@ import ./samples { random_inventory }
 
 const riverside: [u8] = embed "../examples/riverside.json"
 const riverside_report: [u8] = embed "../examples/riverside.txt"
+const districts = embed "../test/districts/"
 
 with Env = FakeEnv.new(),
   Fs, Disk = FakeDisk.new(),
@@ -23,6 +24,35 @@ fn run_on(source: [u8]) -> u8 {
 
 test "the example gives its report" {
   expect run_on(riverside) == 0 and Stdout.out == riverside_report
+}
+
+fn district_file(name: Str) -> List<u8> {
+  (_, contents) = districts.first_where(file => file.0 == name) else panic("there's no {name}")
+  copy contents
+}
+
+// Each of these districts has just one best plan, so the whole report is compared.
+fn expect_report(name: Str, effort: planner.Effort) {
+  expect report_on(district_file("{name}.json"), effort) == district_file("{name}.txt").utf8_lossy()
+}
+
+test "schools that have just what they need send nothing" { expect_report("settled", each(0, 100)) }
+
+test "one more student gets one more book, and nothing is sent" {
+  set_time_limit(120s)
+  expect_report("one_more_student", each(0, 100))
+}
+
+test "spare and damaged copies don't unsettle a district" {
+  expect_report("settled_with_spares", 0)
+}
+
+test "a school with 12 classes to choose for supplies itself" { expect_report("twelve_choices", 0) }
+
+test "books stay where they are even if freight is free" { expect_report("free_freight", 0) }
+
+test "a school that could supply itself still trades books if that's cheaper for the district" {
+  expect_report("cheaper_by_sending", each(0, 100))
 }
 
 test "an empty district has nothing to send or buy" {
