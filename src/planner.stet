@@ -22,6 +22,14 @@ pub fn make_plan(district: District, old_plan: [Delivery], effort: Effort) -> An
     rules.cost(district, result.deliveries) <= rules.cost(district, old_plan)
   }
 
+  claim if rules.has_no_large_school(district) {
+    rules.costs_no_more_than_without_shipping(district, result.deliveries)
+  }
+
+  claim if rules.has_no_large_school(district) and rules.every_school_can_supply_itself(district) {
+    rules.sends_and_buys_nothing(district, result.deliveries)
+  }
+
   claim if result.is_cheapest {
     rules.no_plan_costs_less(district, rules.cost(district, result.deliveries))
   }

@@ -1,7 +1,10 @@
 import random
 import ./district { Class, Edition }
 import ./plan { Source }
-import ./samples { cheapest_by_brute_force, deliver, good_plan, random_district, two_schools }
+import ./samples {
+  cheapest_by_brute_force, deliver, good_plan, least_without_shipping, random_district,
+  settled_district, two_schools, with_more_students,
+}
 import ./second_solver { best_score }
 
 type SchoolCount = Int where 1 <= it <= 4
@@ -90,6 +93,51 @@ test "a district with enough books buys none, even at the lowest effort" (
     sample.editions.map(edition => Edition { ..edition, price: 10_000 + 1000 * edition.price })
   district = District { ..sample, editions, owned: stock, usable: stock }
   expect plan.cost(district, make_plan(district, [], 0).deliveries).purchases == 0
+}
+
+type EditionCount = Int where 1 <= it <= 6
+type SomeSchools = Int where 1 <= it <= 12
+type ChoiceCount = Int where 0 <= it <= 12
+
+fn is_at_home(district: District, delivery: Delivery) -> Bool {
+  delivery.source == :school(district.classes[delivery.class].school)
+}
+
+test "schools that can all supply themselves send and buy nothing" (
+  seed: u32,
+  schools: SomeSchools,
+  editions: EditionCount,
+  choices: ChoiceCount,
+) {
+  set_time_limit(120s)
+  district = settled_district(seed, schools, editions, choices)
+  deliveries = make_plan(district, [], seed % 2).deliveries
+  expect deliveries.filter(delivery => not is_at_home(district, delivery)) == []
+}
+
+test "no plan costs more than going without shipping" (
+  seed: u32,
+  schools: SomeSchools,
+  editions: EditionCount,
+  choices: ClassCount,
+) {
+  set_time_limit(120s)
+  district = with_more_students(settled_district(seed, schools, editions, choices), seed)
+  deliveries = make_plan(district, [], seed % 2).deliveries
+  expect plan.cost(district, deliveries).total() <= least_without_shipping(district).0
+}
+
+test "once a plan has been carried out, a second run moves nothing" (seed: u32) {
+  set_time_limit(120s)
+  district = with_more_students(settled_district(seed, 10, 3, 6), seed)
+  var stock = district.usable
+  for delivery in make_plan(district, [], 0).deliveries {
+    if delivery.source is :school(sender) { stock[sender][delivery.edition] -= delivery.copies }
+    stock[district.classes[delivery.class].school][delivery.edition] += delivery.copies
+  }
+
+  later = District { ..district, owned: stock, usable: stock }
+  expect make_plan(later, [], 0).deliveries.all(delivery => is_at_home(later, delivery))
 }
 
 test "an old plan that's cheaper by breaking the rules isn't followed" {

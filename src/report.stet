@@ -19,6 +19,13 @@ pub fn text(district: District, answer: Answer, old_plan: [Delivery]) -> Text {
     rules.cost(district, answer.deliveries) <= rules.cost(district, old_plan)
   }
 
+  proved require if rules.has_no_large_school(district) {
+    rules.costs_no_more_than_without_shipping(district, answer.deliveries)
+      and if rules.every_school_can_supply_itself(district) {
+        rules.sends_and_buys_nothing(district, answer.deliveries)
+      }
+  }
+
   proved require if answer.is_cheapest {
     rules.no_plan_costs_less(district, rules.cost(district, answer.deliveries))
   }

@@ -153,3 +153,71 @@ spec fn travels_from(district: District, delivery: Delivery, source: Source) -> 
     and district.classes.get(delivery.class) is some(class)
     and source != :school(class.school)
 }
+
+// The district can also *go without shipping*. It chooses an edition for each class, and each
+// school buys what it then lacks. Two rules compare a plan with that, where no school is too large.
+pub spec fn has_no_large_school(district: District) -> Bool {
+  every school in 0..district.schools.size { classes_with_a_choice(district, school) <= 12 }
+}
+
+pub spec fn classes_with_a_choice(district: District, school: Int) -> Int {
+  district.classes.count(class => class.school == school and class.accepts.size > 1)
+}
+
+// A choice has an edition for each class.
+pub spec fn is_accepted(district: District, choice: [Size]) -> Bool {
+  choice.size == district.classes.size
+    and every at, class in district.classes { class.accepts.has(choice[at]) }
+}
+
+// How many copies of an edition a choice gives to one class, if that class is at this school.
+pub spec fn copies_chosen(
+  district: District,
+  choice: [Size],
+  at: Int,
+  school: Int,
+  edition: Int,
+) -> Int {
+  class = district.classes.get(at) else return 0
+  chosen = choice.get(at) else return 0
+  if class.school == school and chosen == edition { class.students } else { 0 }
+}
+
+pub spec fn copies_lacking(district: District, choice: [Size], school: Int, edition: Int) -> Int {
+  wanted = range_list(0, district.classes.size)
+    .sum(class => copies_chosen(district, choice, class, school, edition))
+  shelves = district.usable.get(school) else return wanted
+  max(wanted - (shelves.get(edition) else 0), 0)
+}
+
+pub spec fn cost_without_shipping(district: District, choice: [Size]) -> Int {
+  range_list(0, district.schools.size).sum(school => {
+    range_list(0, district.editions.size).sum(edition => {
+      copies_lacking(district, choice, school, edition) * price(district, edition, :bought, school)
+    })
+  })
+}
+
+pub spec fn costs_no_more_than_without_shipping(district: District, plan: [Delivery]) -> Bool {
+  every choice: List<Size> {
+    if is_accepted(district, choice) {
+      cost(district, plan) <= cost_without_shipping(district, choice)
+    }
+  }
+}
+
+pub spec fn every_school_can_supply_itself(district: District) -> Bool {
+  any choice: List<Size> {
+    is_accepted(district, choice) and every school in 0..district.schools.size {
+      every edition in 0..district.editions.size {
+        copies_lacking(district, choice, school, edition) == 0
+      }
+    }
+  }
+}
+
+pub spec fn sends_and_buys_nothing(district: District, plan: [Delivery]) -> Bool {
+  every delivery in plan {
+    district.classes.get(delivery.class) is some(class) and delivery.source == :school(class.school)
+  }
+}

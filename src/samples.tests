@@ -66,6 +66,89 @@ pub fn random_district(seed: Int, school_count: Size, class_count: Size) -> Dist
   }
 }
 
+// Each school has the books for one hidden choice of editions, and now and then a few more. It has
+// `choice_count` classes that accept several editions, if there are several, and up to three that
+// accept one. The classes are in no order, and an edition or all the freight may be free.
+pub fn settled_district(
+  seed: u32,
+  school_count: Size,
+  edition_count: Size,
+  choice_count: Size,
+) -> District {
+  var rng = random.new(seed), classes = List<Class>()
+  var stock = List.filled(school_count, List.filled(edition_count, Size(0)))
+  for school in 0..school_count {
+    for at in 0..choice_count + rng.below(4) {
+      var accepts = List.filled_by(edition_count, edition => Size(edition))
+      rng.shuffle(edit accepts)
+      accepts.truncate(if at < choice_count { 2 + rng.below(edition_count) } else { 1 })
+      students = 1 + rng.below(35)
+      stock[school][accepts[rng.below(accepts.size)]] += students
+      classes.push(Class { name: "class {at}", school, students, accepts })
+    }
+
+    if rng.below(4) == 0 { stock[school][rng.below(edition_count)] += rng.below(10) }
+  }
+
+  rng.shuffle(edit classes)
+  most_freight = 100 * rng.below(3)
+  District {
+    schools: List.filled_by(school_count, school => "school {school}"),
+    editions: List.filled_by(edition_count, edition => Edition {
+      name: "edition {edition}",
+      price: 150 * rng.below(5),
+    }),
+    classes,
+    owned: stock,
+    usable: stock,
+    transfer_prices: List.filled_by(
+      school_count,
+      _ => List.filled_by(school_count, _ => Size(rng.below(most_freight + 1))),
+    ),
+  }
+}
+
+// Anything from no class to nearly every class grows a little.
+pub fn with_more_students(district: District, seed: u32) -> District {
+  var rng = random.new(seed), classes = district.classes
+  if classes.is_empty() { return district }
+  for _ in 0..rng.below(1 + rng.below(2 * classes.size)) {
+    classes[rng.below(classes.size)].students += 1 + rng.below(5)
+  }
+
+  District { ..district, classes }
+}
+
+// The least that the schools can spend without shipping, and then the fewest copies that they can
+// buy for it. It tries every choice of editions at each school.
+pub fn least_without_shipping(district: District) -> (Int, Int) {
+  var cents = 0, copies = 0
+  for school, stock in district.usable {
+    classes = district.classes.filter(class => class.school == school)
+    least = least_to_buy(district, classes, stock.map(count => -count))
+    cents += least.0
+    copies += least.1
+  }
+
+  (cents, copies)
+}
+
+fn least_to_buy(district: District, classes: [Class], shortages: [Int]) -> (Int, Int) {
+  class = classes.first() else {
+    var cents = 0
+    for at, edition in district.editions { cents += max(shortages[at], 0) * edition.price }
+    return (cents, shortages.sum(shortage => max(shortage, 0)))
+  }
+
+  bills = class.accepts.map(edition => {
+    var after = copy shortages
+    after[edition] += class.students
+    least_to_buy(district, classes[1..], after)
+  })
+
+  bills.min() else panic("a class accepts at least one edition")
+}
+
 // A district's file, with names that don't sort in the file's order. Several stacks may be of one
 // edition, and a teacher may name one twice. Schools often share a place, so that prices tie.
 pub fn random_inventory(seed: u32) -> Inventory {

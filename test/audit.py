@@ -8,6 +8,7 @@ Given a number of schools, and any options for the program, it audits one distri
 import itertools
 import json
 import math
+import operator
 import os
 import random
 import re
@@ -25,13 +26,13 @@ EDITIONS = {"2011": 3800, "2016": 6150, "2022": 9400}
 TASTES = [["2022", "2016", "2011"]] * 4 + [["2022", "2016"]] * 3 + [["2016", "2011"]] * 2 + [["2022"]]
 
 
-def make_district(seed, school_count, copies_per_student, freight=(0.40, 0.12)):
+def make_district(seed, school_count, copies_per_student, freight=(0.40, 0.12), class_counts=(0, 16)):
     rng = random.Random(seed)
     schools = []
     for number in range(school_count):
         classes = [
             {"name": f"Room {room}", "students": rng.randint(18, 34), "accepts": rng.choice(TASTES)}
-            for room in range(rng.randint(0, 16))
+            for room in range(rng.randint(*class_counts))
         ]
         schools.append({
             "name": f"School {number}",
@@ -80,6 +81,22 @@ def with_plenty(district):
     for school in district["schools"]:
         students = sum(class_["students"] for class_ in school["classes"])
         school["books"] = [{"edition": edition, "condition": "good", "copies": students} for edition in EDITIONS]
+    return district
+
+
+def settled(district):
+    """Every school has just the books for one hidden choice of editions."""
+    rng = random.Random(0)
+    for school in district["schools"]:
+        school["books"] = [
+            {"edition": rng.choice(class_["accepts"]), "condition": "good", "copies": class_["students"]}
+            for class_ in school["classes"]
+        ]
+    return district
+
+
+def with_one_more_student(district):
+    district["schools"][0]["classes"][0]["students"] += 1
     return district
 
 
@@ -161,6 +178,31 @@ def least_purchases(classes, usable):
     return max(shortfall(dict(zip(EDITIONS, worths))) for worths in itertools.product(*options))
 
 
+def least_without_shipping(school, usable):
+    """The least that a school can spend if it buys all that it lacks, and how many copies that's for."""
+    demands = {(0,) * len(EDITIONS)}
+    for class_ in school["classes"]:
+        sets = [[class_["students"] * (edition == chosen) for edition in EDITIONS] for chosen in class_["accepts"]]
+        demands = {tuple(map(operator.add, demand, added)) for demand in demands for added in sets}
+
+    def bill(demand):
+        lacking = [max(copies - usable[school["name"], edition], 0) for edition, copies in zip(EDITIONS, demand)]
+        return sum(map(operator.mul, lacking, EDITIONS.values())), sum(lacking)
+
+    return min(map(bill, demands))
+
+
+def audit_against_no_shipping(schools, usable, cost, copies_moved):
+    if any(sum(len(set(class_["accepts"])) > 1 for class_ in school["classes"]) > 12 for school in schools):
+        return
+
+    bills = [least_without_shipping(school, usable) for school in schools]
+    limit = sum(cents for cents, _ in bills)
+    assert cost <= limit, f"the plan costs {cost} cents, and going without shipping only {limit}"
+    if not any(copies for _, copies in bills):
+        assert not copies_moved, f"{copies_moved} copies move, though every school can supply itself"
+
+
 def audit_verdict(report, new_cost, old_cost, faults):
     _search, verdict, *reasons = (line.strip() for line in report.split("\n\n")[-1].splitlines())
     if not faults:
@@ -230,6 +272,7 @@ def audit(district, report):
 
     new, old = ([number(cell) for cell in row[1:]] for row in tables["Costs"])
     assert new == [shipping, purchases, shipping + purchases]
+    audit_against_no_shipping(district["schools"], usable, new[2], sent.total() + bought.total())
     old_costs, faults = judge_old_plan(classes, usable, freight)
     assert old == old_costs, f"the old plan costs {old_costs}, and not {old}"
     audit_verdict(report, new[2], old_costs[2], faults)
@@ -292,6 +335,12 @@ def main():
     district = make_district(1, 400, 1.02)
     purchases = tables_of(run(district, "--effort", "1"))["Purchases"]
     assert not purchases, f"a district with enough books is told to place {len(purchases)} orders"
+
+    # Schools that have what they need, or nearly, are left alone, however many there are.
+    for school_count, class_count, freight in (40, 12, (0, 0)), (1000, 8, (0.40, 0.12)):
+        district = settled(make_district(1, school_count, 1, freight, (class_count, class_count)))
+        check(district, "--effort", "0")
+        check(with_one_more_student(district), "--effort", "0")
 
     # The time goes by what there is to decide, and not by the size of the district.
     check_is_quick(with_plenty(make_district(1, 400, 1.02)))
