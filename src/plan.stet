@@ -114,6 +114,13 @@ pub fn has_one_copy_per_student(district: District, plan: [Delivery]) -> Bool {
   true
 }
 
+pub fn sends_and_buys_nothing(district: District, plan: [Delivery]) -> Bool {
+  proved require rules.fits(district, plan)
+  claim result == rules.sends_and_buys_nothing(district, plan)
+
+  plan.all(delivery => delivery.source == :school(district.classes[delivery.class].school))
+}
+
 pub fn copies_for(plan: [Delivery], class: Size) -> Int {
   claim result == rules.copies_for(plan, class)
 

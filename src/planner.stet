@@ -1,4 +1,5 @@
 // Makes the new plan. Nothing is proved about the search, so its answer is checked here.
+import ./alone
 import ./annealing
 import ./cheapest
 import ./district { District }
@@ -36,8 +37,12 @@ pub fn make_plan(district: District, old_plan: [Delivery], effort: Effort) -> An
 
   claim result.is_cheapest or rules.cost(district, result.deliveries) > 0
 
-  var draft = first_draft(district, old_plan)
-  answer = search(edit draft, district, effort)
+  old_editions = starting_editions(district, old_plan)
+  var alone_editions = copy old_editions
+  alone_bill = alone.improve(district, edit alone_editions)
+  var draft = best_draft(district, old_editions, alone_editions, effort)
+  is_cheapest = exhaustive.improve(edit draft, exhaustive_budget / 100 * effort)
+  answer = Answer { deliveries: draft.deliveries(), is_cheapest }
   if not plan.fits(district, answer.deliveries)
       or not plan.faults(district, answer.deliveries).is_empty() {
     panic("the search made an invalid plan")
@@ -52,6 +57,16 @@ pub fn make_plan(district: District, old_plan: [Delivery], effort: Effort) -> An
     panic("the search lost the old plan that it started from")
   }
 
+  if alone_bill is some(bill) {
+    if cost > bill.cents {
+      panic("the search's plan costs more than going without shipping")
+    }
+
+    if bill.copies == 0 and not plan.sends_and_buys_nothing(district, answer.deliveries) {
+      panic("the search moved books, though every school can supply itself")
+    }
+  }
+
   // No price is negative, so it doesn't matter whether the search finished.
   if cost == 0 { return Answer { ..answer, is_cheapest: true } }
 
@@ -62,11 +77,25 @@ pub fn make_plan(district: District, old_plan: [Delivery], effort: Effort) -> An
   answer
 }
 
-// Keeps only what's better than the draft that it's given.
-fn search(edit draft: Draft, district: District, effort: Effort) -> Answer {
-  annealing.improve(district, edit draft, annealing_budget(district) / 100 * effort)
-  is_cheapest = exhaustive.improve(edit draft, exhaustive_budget / 100 * effort)
-  Answer { deliveries: draft.deliveries(), is_cheapest }
+// It's no worse than the editions that the schools would choose alone, with the cheapest shipments
+// for them, which is why the plan can't cost more than going without shipping. The annealing
+// doesn't start from those, since it starts too hot to keep an exact fit.
+fn best_draft(
+  district: District,
+  old_editions: [Size],
+  alone_editions: [Size],
+  effort: Effort,
+) -> Draft {
+  least_alone_weight = Sketch(district, alone_editions).weight()
+  if least_alone_weight == 0 { return draft_of(district, alone_editions) }
+
+  var annealed = first_draft(district, old_editions)
+  annealing.improve(district, edit annealed, annealing_budget(district) / 100 * effort)
+  if annealed.weight() <= least_alone_weight { return annealed }
+
+  // Solving a large draft afresh is far quicker than changing most of its editions.
+  settled = draft_of(district, alone_editions)
+  if settled.weight() < annealed.weight() { settled } else { annealed }
 }
 
 // It's no worse than the old plan's editions with the cheapest shipments for them, which is why the
@@ -74,8 +103,7 @@ fn search(edit draft: Draft, district: District, effort: Effort) -> Answer {
 //
 // In a large district, a draft changes too slowly for the search to match the editions to the
 // stock. So a sketch does that first, and gets the same number of moves at any effort.
-fn first_draft(district: District, old_plan: [Delivery]) -> Draft {
-  old_editions = starting_editions(district, old_plan)
+fn first_draft(district: District, old_editions: [Size]) -> Draft {
   var rough = Sketch(district, old_editions)
   least_old_weight = rough.weight()
   annealing.improve(district, edit rough, open_class_count(district) * sketching_per_class)

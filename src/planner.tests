@@ -115,6 +115,38 @@ test "schools that can all supply themselves send and buy nothing" (
   expect deliveries.filter(delivery => not is_at_home(district, delivery)) == []
 }
 
+test "a school with too many classes to be sure of doesn't unsettle the others" {
+  sample = settled_district(u32(each(0..5)), 20, 3, 6)
+  added = List.filled_by(each(7, 60), at => Class {
+    name: "added {at}",
+    school: 0,
+    students: 20 + at,
+    accepts: [0, 1, 2],
+  })
+
+  var stock = sample.usable
+  for edit copies in stock[0] { copies += added.sum(class => class.students) / 2 }
+  district = District { ..sample, classes: sample.classes + added, owned: stock, usable: stock }
+  expect make_plan(district, [], 0).deliveries.all(delivery => is_at_home(district, delivery))
+}
+
+test "a settled district sends a spare copy to a new student, if that's cheaper than buying" {
+  sample = settled_district(u32(each(0..5)), 20, 3, 6)
+  var classes = sample.classes, stock = sample.usable
+  classes[0].students += 1
+  for edit copies in stock[(classes[0].school + 1) % 20] { copies += 1 }
+  district = District {
+    ..sample,
+    editions: sample.editions.map(edition => Edition { ..edition, price: 3800 }),
+    classes,
+    owned: stock,
+    usable: stock,
+    transfer_prices: List.filled(20, List.filled(20, Size(40))),
+  }
+
+  expect plan.cost(district, make_plan(district, [], 0).deliveries).total() <= 40
+}
+
 test "no plan costs more than going without shipping" (
   seed: u32,
   schools: SomeSchools,
@@ -163,13 +195,15 @@ test "a plan isn't called the cheapest unless the search finished" {
   expect not make_plan(random_district(1, 6, 200), [], 0).is_cheapest
 }
 
-// The sketch happens on the cheapest plan for the first of these, and not for the others.
+// The first two of these get the cheapest plan, but it takes a search to confirm the second.
 test "with no search, only the cheapest plan is called so" {
   set_time_limit(120s)
-  district = random_district(each(1..=4), 6, 40)
+  seed = each(1..=4)
+  district = random_district(seed, 6, 40)
   answer = make_plan(district, [], 0)
   cost = plan.cost(district, answer.deliveries).total()
-  expect answer.is_cheapest == (cost == best_score(district).0)
+  expect (cost == best_score(district).0) == (seed <= 2)
+  expect answer.is_cheapest == (seed == 1)
 }
 
 fn times(grid: [List<Size>], factor: Int) -> List<List<Size>> {
