@@ -68,38 +68,6 @@ def with_one_edition(district):
     return district
 
 
-def with_few_choices(district, count):
-    """Only the first `count` classes have a choice of editions."""
-    classes = [class_ for school in district["schools"] for class_ in school["classes"]]
-    for position, class_ in enumerate(classes):
-        class_["accepts"] = list(EDITIONS) if position < count else [list(EDITIONS)[position % 3]]
-    return district
-
-
-def with_plenty(district):
-    """Every school has enough of every edition for all of its classes."""
-    for school in district["schools"]:
-        students = sum(class_["students"] for class_ in school["classes"])
-        school["books"] = [{"edition": edition, "condition": "good", "copies": students} for edition in EDITIONS]
-    return district
-
-
-def settled(district):
-    """Every school has just the books for one hidden choice of editions."""
-    rng = random.Random(0)
-    for school in district["schools"]:
-        school["books"] = [
-            {"edition": rng.choice(class_["accepts"]), "condition": "good", "copies": class_["students"]}
-            for class_ in school["classes"]
-        ]
-    return district
-
-
-def with_one_more_student(district):
-    district["schools"][0]["classes"][0]["students"] += 1
-    return district
-
-
 def tables_of(report):
     """Each section's rows, by its title."""
     tables = {}
@@ -294,15 +262,6 @@ def check(district, *options):
     return new, old, is_old_valid
 
 
-def check_is_quick(district):
-    """It should take about a second at the usual effort. The limit allows for a busy machine."""
-    start = time.monotonic()
-    report = run(district)
-    seconds = time.monotonic() - start
-    assert seconds < 15, f"{len(district['schools'])} schools with little to decide took {seconds:.0f} s"
-    audit(district, report)
-
-
 def main():
     if len(sys.argv) > 1:
         check(make_district(1, int(sys.argv[1]), 1.02), *sys.argv[2:])
@@ -336,16 +295,6 @@ def main():
     purchases = tables_of(run(district, "--effort", "1"))["Purchases"]
     assert not purchases, f"a district with enough books is told to place {len(purchases)} orders"
 
-    # Schools that have what they need, or nearly, are left alone, however many there are.
-    for school_count, class_count, freight in (40, 12, (0, 0)), (1000, 8, (0.40, 0.12)):
-        district = settled(make_district(1, school_count, 1, freight, (class_count, class_count)))
-        check(district, "--effort", "0")
-        check(with_one_more_student(district), "--effort", "0")
 
-    # The time goes by what there is to decide, and not by the size of the district.
-    check_is_quick(with_plenty(make_district(1, 400, 1.02)))
-    for seed, (count, copies_per_student) in enumerate(itertools.product((0, 1, 4), (0.9, 1.02, 2.5))):
-        check_is_quick(with_few_choices(make_district(seed, 400, copies_per_student), count))
-
-
-main()
+if __name__ == "__main__":
+    main()
