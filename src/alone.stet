@@ -1,12 +1,15 @@
 // Chooses the editions on which each school spends the least if it goes it alone, and buys all that
 // it lacks. Unlike the annealing, it can't miss an exact fit.
+part proofs/alone
+
 import ./district { Class, District }
+import ./rules
 
 // The time triples with each class that's chosen for at once.
 const most_in_group = 12
 
 // What has to be bought. Of two bills that cost the same, the one for fewer copies is lower.
-pub data Bill { cents: Int = 0, copies: Int = 0 }
+pub data Bill { cents: Size = 0, copies: Size = 0 }
 
 fn Bill.plus(self, other: Bill) -> Bill {
   Bill { cents: @cents + other.cents, copies: @copies + other.copies }
@@ -19,26 +22,95 @@ fn Bill.is_below(self, other: Bill) -> Bool {
 // Improves an accepted edition for each class. Returns the district's lowest bill, or none if a
 // school has too many classes to be sure of it.
 pub fn improve(district: District, edit editions: [Size]) -> Bill? {
+  claim if rules.has_no_large_school(district) { result is not none }
+  claim if result is some(bill) {
+    every choice: List<Size> {
+      if rules.is_accepted(district, choice) {
+        bill.cents <= rules.cost_without_shipping(district, choice)
+      }
+    }
+  }
+
+  claim if result is some(bill) and rules.every_school_can_supply_itself(district) {
+    bill.copies == 0
+  }
+
   var total: Bill? = Bill {}
   for school in 0..district.schools.size {
-    (open, stock) = open_classes_and_stock(district, school)
-    if open.size <= most_in_group {
-      bill = improve_group(district, open, stock, edit editions)
-      total = total.map(sum => sum.plus(bill))
-    } else {
-      improve_large_school(district, open, stock, edit editions)
-      total = none
+    invariant if rules.has_no_large_school(district) { total is not none }
+    invariant every choice: List<Size> {
+      if total is some(sum) and rules.is_accepted(district, choice) {
+        sum.cents <= range_list(0, school).sum(done => rules.cost_alone(district, choice, done))
+          and if every done in 0..school { rules.lacks_nothing(district, choice, done) } {
+            sum.copies == 0
+          }
+      }
     }
+
+    bill = improve_school(district, school, edit editions)
+    total = if total is some(sum) and bill is some(added) { sum.plus(added) } else { none }
   }
 
   total
 }
 
+fn improve_school(district: District, school: Size, edit editions: [Size]) -> Bill? {
+  claim if rules.classes_with_a_choice(district, school) <= 12 { result is not none }
+  claim every choice: List<Size> {
+    if result is some(bill) and rules.is_accepted(district, choice) {
+      bill.cents <= rules.cost_alone(district, choice, school)
+        and if rules.lacks_nothing(district, choice, school) { bill.copies == 0 }
+    }
+  }
+
+  (open, stock) = open_classes_and_stock(district, school)
+  if open.size > most_in_group {
+    improve_large_school(district, open, stock, edit editions)
+    return none
+  }
+
+  prove every choice: List<Size> {
+    if rules.is_accepted(district, choice) {
+      spent(district, open, stock, choice, district.editions.size)
+        == rules.cost_alone(district, choice, school)
+    }
+  } by {
+    spent_is_cost(district, open, stock, choice, school, district.editions.size)
+  }
+
+  improve_group(district, open, stock, edit editions)
+}
+
 // A school's classes that have a choice, and the copies of each edition that its other classes
 // leave for them. That's negative if the others are short themselves.
 fn open_classes_and_stock(district: District, school: Size) -> (List<Size>, List<Int>) {
+  claim result.0.size == rules.classes_with_a_choice(district, school)
+  claim every class in result.0 { class < district.classes.size }
+  claim every choice: List<Size> {
+    every edition in 0..district.editions.size {
+      if rules.is_accepted(district, choice) {
+        lacking(district, result.0, result.1, choice, edition)
+          == rules.copies_lacking(district, choice, school, edition)
+      }
+    }
+  }
+
   var open = List<Size>(), stock = district.usable[school].map(copies => Int(copies))
   for at, class in district.classes {
+    invariant open.size
+      == district.classes[..at].count(each => each.school == school and each.accepts.size > 1)
+    invariant every each in open { each < district.classes.size }
+    invariant stock.size == district.editions.size
+    invariant every choice: List<Size> {
+      every edition in 0..district.editions.size {
+        if rules.is_accepted(district, choice) {
+          taken(district, open, choice, edition) - stock[edition] + district.usable[school][edition]
+            == range_list(0, at)
+              .sum(done => rules.copies_chosen(district, choice, done, school, edition))
+        }
+      }
+    }
+
     if class.school != school { continue }
     if class.accepts.size > 1 { open.push(at) } else { stock[class.accepts[0]] -= class.students }
   }
@@ -67,21 +139,39 @@ fn left_after(district: District, classes: [Size], stock: [Int], editions: [Size
 // It hands out one edition after another, and keeps the lowest bill for each set of classes that
 // have been served so far. So the time only grows in step with the number of editions.
 fn improve_group(district: District, group: [Size], stock: [Int], edit editions: [Size]) -> Bill {
+  require group.all(class => class < district.classes.size)
+  claim every choice: List<Size> {
+    if rules.is_accepted(district, choice) {
+      is_as_low(result, district, group, stock, choice, district.editions.size)
+    }
+  }
+
   if left_after(district, group, stock, editions).all(copies => copies >= 0) { return Bill {} }
 
   var stages = List<Stage>(), latest: Stage = List.filled(1 << group.size, none)
   latest[0] = Way { bill: Bill {}, served_before: 0 }
-  for edition, listed in district.editions {
-    round = Round {
-      price: listed.price,
-      stock: stock[edition],
-      classes: group.map(class => Taker(district.classes[class], edition)),
+  for edition in 0..district.editions.size {
+    invariant latest.size == 1 << group.size
+    invariant every choice: List<Size> {
+      if rules.is_accepted(district, choice) {
+        matches(latest, district, group, stock, choice, edition)
+      }
     }
 
+    takers = group.map(class => Taker(district.classes[class], edition))
+    round = Round { district, group, stock, edition, takers }
     var next: Stage = List.filled(latest.size, none)
     round.hand_out(0, 0, 0, 0, latest, edit next)
     stages.push(next)
     latest = next
+  }
+
+  prove every choice: List<Size> {
+    if rules.is_accepted(district, choice) {
+      served_by(group, group.size, choice, district.editions.size) == latest.size - 1
+    }
+  } by {
+    all_are_served(district, group, group.size, choice)
   }
 
   var served = latest.size - 1
@@ -109,14 +199,21 @@ fn way_to(stage: Stage, served: Int) -> Way {
 }
 
 // The handing out of one edition.
-data Round { price: Size, stock: Int, classes: List<Taker> }
+type Round {
+  district: read District,
+  group: [Size],
+  stock: [Int],
+  edition: Size,
+  takers: List<Taker>,
+}
+  claim @takers.size == @group.size
+    and every at, class in @group { is_taker(@takers[at], @district, class, @edition) }
 
 // Whether a class accepts an edition that comes before this one, this one, and one after it.
-data Taker { students: Int, earlier: Bool, now: Bool, later: Bool }
+data Taker { earlier: Bool, now: Bool, later: Bool }
 
 fn Taker.new(class: Class, edition: Size) -> Taker {
   Taker {
-    students: class.students,
     earlier: class.accepts.any(other => other < edition),
     now: class.accepts.has(edition),
     later: class.accepts.any(other => other > edition),
@@ -134,23 +231,45 @@ fn Round.hand_out(
   last: Stage,
   edit next: Stage,
 ) {
-  class = @classes.get(at) else {
-    lacking = max(wanted - @stock, 0)
-    bill = way_to(last, before).bill.plus(Bill { cents: lacking * @price, copies: lacking })
+  require at <= @group.size
+  claim next.size == (old next).size
+
+  // No way is lost, and one is found for every choice that begins like this.
+  claim every choice: List<Size> {
+    if matches(old next, @district, @group, @stock, choice, @edition + 1) {
+      matches(next, @district, @group, @stock, choice, @edition + 1)
+    }
+  }
+
+  claim every choice: List<Size> {
+    if rules.is_accepted(@district, choice)
+        and matches(last, @district, @group, @stock, choice, @edition)
+        and before == served_by(@group, at, choice, @edition)
+        and after == served_by(@group, at, choice, @edition + 1)
+        and wanted == taken(@district, @group[..at], choice, @edition) {
+      matches(next, @district, @group, @stock, choice, @edition + 1)
+    }
+  }
+
+  taker = @takers.get(at) else {
+    copies = max(wanted - @stock[@edition], 0)
+    cents = copies * @district.editions[@edition].price
+    bill = way_to(last, before).bill.plus(Bill { cents, copies })
     if next[after] is some(known) and not bill.is_below(known.bill) { return }
     next[after] = Way { bill, served_before: before }
     return
   }
 
-  if class.earlier {
+  if taker.earlier {
     @hand_out(at + 1, 2 * before + 1, 2 * after + 1, wanted, last, edit next)
   }
 
-  if class.now {
-    @hand_out(at + 1, 2 * before, 2 * after + 1, wanted + class.students, last, edit next)
+  if taker.now {
+    students = @district.classes[@group[at]].students
+    @hand_out(at + 1, 2 * before, 2 * after + 1, wanted + students, last, edit next)
   }
 
-  if class.later {
+  if taker.later {
     @hand_out(at + 1, 2 * before, 2 * after, wanted, last, edit next)
   }
 }

@@ -190,12 +190,14 @@ pub spec fn copies_lacking(district: District, choice: [Size], school: Int, edit
   max(wanted - (shelves.get(edition) else 0), 0)
 }
 
-pub spec fn cost_without_shipping(district: District, choice: [Size]) -> Int {
-  range_list(0, district.schools.size).sum(school => {
-    range_list(0, district.editions.size).sum(edition => {
-      copies_lacking(district, choice, school, edition) * price(district, edition, :bought, school)
-    })
+pub spec fn cost_alone(district: District, choice: [Size], school: Int) -> Int {
+  range_list(0, district.editions.size).sum(edition => {
+    copies_lacking(district, choice, school, edition) * price(district, edition, :bought, school)
   })
+}
+
+pub spec fn cost_without_shipping(district: District, choice: [Size]) -> Int {
+  range_list(0, district.schools.size).sum(school => cost_alone(district, choice, school))
 }
 
 pub spec fn costs_no_more_than_without_shipping(district: District, plan: [Delivery]) -> Bool {
@@ -206,13 +208,16 @@ pub spec fn costs_no_more_than_without_shipping(district: District, plan: [Deliv
   }
 }
 
+pub spec fn lacks_nothing(district: District, choice: [Size], school: Int) -> Bool {
+  every edition in 0..district.editions.size {
+    copies_lacking(district, choice, school, edition) == 0
+  }
+}
+
 pub spec fn every_school_can_supply_itself(district: District) -> Bool {
   any choice: List<Size> {
-    is_accepted(district, choice) and every school in 0..district.schools.size {
-      every edition in 0..district.editions.size {
-        copies_lacking(district, choice, school, edition) == 0
-      }
-    }
+    is_accepted(district, choice)
+      and every school in 0..district.schools.size { lacks_nothing(district, choice, school) }
   }
 }
 
