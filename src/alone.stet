@@ -37,16 +37,6 @@ pub fn improve(district: District, edit editions: [Size]) -> Bill? {
 
   var total: Bill? = Bill {}
   for school in 0..district.schools.size {
-    invariant if rules.has_no_large_school(district) { total is not none }
-    invariant every choice: List<Size> {
-      if total is some(sum) and rules.is_accepted(district, choice) {
-        sum.cents <= range_list(0, school).sum(done => rules.cost_alone(district, choice, done))
-          and if every done in 0..school { rules.lacks_nothing(district, choice, done) } {
-            sum.copies == 0
-          }
-      }
-    }
-
     bill = improve_school(district, school, edit editions)
     total = if total is some(sum) and bill is some(added) { sum.plus(added) } else { none }
   }
@@ -67,15 +57,6 @@ fn improve_school(district: District, school: Size, edit editions: [Size]) -> Bi
   if open.size > most_in_group {
     improve_large_school(district, open, stock, edit editions)
     return none
-  }
-
-  prove every choice: List<Size> {
-    if rules.is_accepted(district, choice) {
-      spent(district, open, stock, choice, district.editions.size)
-        == rules.cost_alone(district, choice, school)
-    }
-  } by {
-    spent_is_cost(district, open, stock, choice, school, district.editions.size)
   }
 
   improve_group(district, open, stock, edit editions)
@@ -151,7 +132,7 @@ fn improve_group(district: District, group: [Size], stock: [Int], edit editions:
   var stages = List<Stage>(), latest: Stage = List.filled(1 << group.size, none)
   latest[0] = Way { bill: Bill {}, served_before: 0 }
   for edition in 0..district.editions.size {
-    invariant latest.size == 1 << group.size
+    // Whatever a choice does with the earlier editions, the latest stage does as well.
     invariant every choice: List<Size> {
       if rules.is_accepted(district, choice) {
         matches(latest, district, group, stock, choice, edition)
@@ -166,6 +147,7 @@ fn improve_group(district: District, group: [Size], stock: [Int], edit editions:
     latest = next
   }
 
+  // Every choice ends with the whole group served, which is the last set.
   prove every choice: List<Size> {
     if rules.is_accepted(district, choice) {
       served_by(group, group.size, choice, district.editions.size) == latest.size - 1

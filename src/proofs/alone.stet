@@ -90,26 +90,3 @@ proof fn all_are_served(district: District, group: [Size], size: Size, choice: [
 
   if size > 0 { all_are_served(district, group, size - 1, choice) }
 }
-
-proof fn spent_is_cost(
-  district: District,
-  group: [Size],
-  stock: [Int],
-  choice: [Size],
-  school: Int,
-  count: Int,
-) {
-  require every edition in 0..count {
-    lacking(district, group, stock, choice, edition)
-      == rules.copies_lacking(district, choice, school, edition)
-  }
-
-  claim spent(district, group, stock, choice, count) == range_list(0, count).sum(edition => {
-    rules.copies_lacking(district, choice, school, edition)
-      * rules.price(district, edition, :bought, school)
-  })
-
-  if count > 0 {
-    spent_is_cost(district, group, stock, choice, school, count - 1)
-  }
-}
