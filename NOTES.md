@@ -1,12 +1,7 @@
 # Notes
 
 ## Open questions
-- **Where is the old Python module?** It didn't come with the spec, so old/textbooks.py is a stand-in, written from the spec's description. Its grades of wear, its freight formula and the details of how it fills shortages are guesses. If the real one turns up, put it in old/ and adapt src/old_module.py, the only file that calls it.
-- **Which of its stages are replaced?** We read "that stage" as filling the shortages. Python still counts the usable copies and prices the transfers, for both plans.
-- **What is a "valid" old plan?** We take it to be one that keeps rules 1 to 3 below, even if it gives a class spare copies. An old plan that mixes editions may be cheaper than any valid plan, so its cost is shown but sets no limit.
-- **Can every edition still be bought?** We assume so, in any quantity, at one price that includes delivery. So there is always a plan. For one that's out of print, give a price high enough to make it a last resort, such as $9,999. The highest price that's allowed, a billion, gets a district of over 3,394 students refused.
-- **Is there a charge for each trip?** We assume not. A transfer is priced by the copy.
-- **Is a good plan enough where the best can't be confirmed?** We assume so, since the spec only limits the cost by a valid old plan's. The file doesn't say which edition each class has now, so the search can miss a plan in which nothing moves. One district of 30 schools, each with exactly the books that it needed, was told to spend about $230 on freight. A second run, after a plan has been carried out, may also ship a few more books. If that matters, the file could name each class's present edition for the search to start from.
+None.
 
 ## Rules that must always hold
 1. Every class gets a copy for each of its students.
@@ -15,8 +10,18 @@
 4. Every copy that's owned or bought ends up in a class, left over or set aside as unusable. None appears or vanishes.
 5. The district never pays more than it would have under a valid old plan.
 6. The report only says that no valid plan costs less if that's so.
+7. The district never pays more than it would by going without shipping, where each school uses only its own usable copies and buys what it lacks, in the accepted editions that cost it least.
+8. If every school can supply all its classes from its own usable copies, nothing is sent or bought, even where freight or an edition is free.
+
+Rules 7 and 8 hold at every effort and for any number of schools, so long as no school has more than 12 classes that accept more than one edition.
 
 ## Other rules
+- old/textbooks.py is a stand-in for the old module, and stays. It counts the usable copies and prices the transfers for both plans, and only its filling of shortages is replaced.
+- A valid old plan is one that keeps rules 1 to 3, even if it gives a class spare copies. An invalid one's cost is shown, but sets no limit.
+- For now, every edition can be bought, in any quantity, at one price that includes delivery. For one that's out of print, give a price high enough to make it a last resort, such as $9,999. The highest price that's allowed, a billion, gets a district of over 3,394 students refused.
+- For now, there's no charge for a trip. A transfer is priced by the copy.
+- A good plan is enough where the best can't be confirmed, so long as it keeps the rules above. The file doesn't name each class's present edition, so if several choices of editions need no shipping, the plan may have any of them.
+- An edition that a class's `accepts` names twice counts once.
 - A class gets exactly one copy for each student, with no spare and no teacher's copy. Add to `students` for those.
 - A class has at least one student, and accepts at least one edition. The order of `accepts` isn't a preference.
 - Names are compared exactly. Editions and schools have unique names, and so do the classes within a school.
