@@ -13,10 +13,14 @@ pub data District {
   owned: List<List<Size>>,            // by school and then by edition, in any condition
   usable: List<List<Size>>,           // by school and then by edition
   transfer_prices: List<List<Size>>,  // for one copy, by sender and then by receiver
+
+  // By the earlier school and then by the later. It's none if the district doesn't pay for trips.
+  trip_charges: List<List<Size>>? = none,
 }
   where is_grid(owned, schools.size, editions.size),
     is_grid(usable, schools.size, editions.size),
     is_grid(transfer_prices, schools.size, schools.size),
+    if trip_charges is some(charges) { is_grid(charges, schools.size, schools.size) },
     is_within(usable, owned),
     classes.all(class => class.school < schools.size and not class.accepts.is_empty()),
     classes.all(class => class.accepts.all(edition => edition < editions.size))
@@ -72,7 +76,7 @@ spec fn is_same_class(class: Class, as_listed: inventory.Class, listed: Inventor
     }
 }
 
-// Has the old module count the usable copies and price the transfers.
+// Has the old module count the usable copies and price the transfers and the trips.
 pub fn survey(listed: Inventory) -> District {
   proved require inventory.is_consistent(listed)
   claim if succeeds { is_as_listed(result, listed) }
@@ -90,6 +94,17 @@ pub fn survey(listed: Inventory) -> District {
     }
   }
 
+  claim if succeeds {
+    (result.trip_charges is none)
+      == (listed.freight.per_trip == 0 and listed.freight.per_trip_mile == 0)
+  }
+
+  claim if succeeds and result.trip_charges is some(charges) {
+    any OldModule.price_trips(asked) returned prices {
+      identical(asked, listed) and charges == prices
+    }
+  }
+
   schools = listed.schools.map(school => Text(school.name))
   editions =
     listed.editions.map(edition => Edition { name: edition.name, price: edition.price.units })
@@ -101,17 +116,28 @@ pub fn survey(listed: Inventory) -> District {
   }
 
   transfer_prices = old_module.contained(() => OldModule.price_transfers(listed))
-  if not is_grid(transfer_prices, schools.size, schools.size) {
-    fail WrongAnswer { what: "it didn't give one price for each pair of schools" }
+  check_pairs(transfer_prices, schools.size)
+
+  var trip_charges: List<List<Size>>? = none
+  if listed.freight.per_trip > 0 or listed.freight.per_trip_mile > 0 {
+    charges = old_module.contained(() => OldModule.price_trips(listed))
+    check_pairs(charges, schools.size)
+    trip_charges = charges
   }
 
   classes = classes_of(listed)
-  district = District { schools, editions, classes, owned, usable, transfer_prices }
+  district = District { schools, editions, classes, owned, usable, transfer_prices, trip_charges }
   if not district.can_be_added_up() {
     fail Mistake { message: "the prices are too high to add up exactly for so many students" }
   }
 
   district
+}
+
+fn check_pairs(prices: [List<Size>], school_count: Size) {
+  if not is_grid(prices, school_count, school_count) {
+    fail WrongAnswer { what: "it didn't give one price for each pair of schools" }
+  }
 }
 
 fn copies_owned(school: inventory.School, edition: Str) -> Size {
@@ -150,12 +176,18 @@ fn numbered(class: inventory.Class, school: Size, listed: Inventory) -> Class {
 
 pub fn District.students(self) -> Int { @classes.sum(class => class.students) }
 
-// The most that one copy can cost to buy or to send.
+// The most that a trip can cost, or one copy to buy or to send.
 fn District.highest_price(self) -> Int {
   var highest = 0
   for edition in @editions { highest = max(highest, edition.price) }
   for row in @transfer_prices {
     for price in row { highest = max(highest, price) }
+  }
+
+  if @trip_charges is some(charges) {
+    for row in charges {
+      for charge in row { highest = max(highest, charge) }
+    }
   }
 
   highest

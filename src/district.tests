@@ -57,3 +57,31 @@ test "a district whose totals could overflow is refused" {
   source = riverside.replace(": 28", ": 1000000000")
   expect survey(inventory.read(source)) fails Mistake { .. }
 }
+
+fn survey_with(rates: Str) -> District {
+  survey(inventory.read(riverside.replace("0.12", "0.12, {rates}")))
+}
+
+test "a trip is charged by the mile one way, and rounded up to a cent" {
+  expect survey_with(`"per_trip": 25, "per_trip_mile": 1.40`).trip_charges
+    == [[0, 3196, 3494], [3196, 0, 3418], [3494, 3418, 0]]
+  expect survey_with(`"per_trip": 0.29`).trip_charges == [[0, 29, 29], [29, 0, 29], [29, 29, 0]]
+  expect survey_with(`"per_trip_mile": 0.01`).trip_charges == [[0, 5, 8], [5, 0, 7], [8, 7, 0]]
+}
+
+test "if both rates are zero, no time is spent on pricing trips" {
+  expect survey_with(`"per_trip": 0, "per_trip_mile": 0`).trip_charges is none
+  expect OldModule.price_trips never called
+}
+
+test "a missing charge is refused" {
+  OldModule.price_trips.answer_next([[0, 1, 1], [1, 0, 1], [1, 1]])
+  expect survey_with(`"per_trip": 25`) fails WrongAnswer { .. }
+}
+
+// The example's other classes have 107 students, and a billion is too much for over 3,394.
+test "a trip's charge counts as a price in the limit on totals" {
+  dear = riverside.replace("0.12", `0.12, "per_trip": 1000000000`)
+  expect survey(inventory.read(dear.replace(": 28", ": 3287"))).students() == 3394
+  expect survey(inventory.read(dear.replace(": 28", ": 3288"))) fails Mistake { .. }
+}

@@ -15,7 +15,14 @@ pub type Accepted = List<Text> where not it.is_empty(), "must name at least one 
 pub type Condition = good | worn | damaged
 
 pub data Edition { name: Name, price: Price }
-pub data Freight { per_copy: Price, per_copy_mile: Price }
+
+pub data Freight {
+  per_copy: Price,
+  per_copy_mile: Price,
+  per_trip: Price = 0,
+  per_trip_mile: Price = 0,
+}
+
 pub data Stack { edition: Text, condition: Condition = :good, copies: Copies }
 pub data Class { name: Name, students: Students, accepts: Accepted }
 

@@ -45,3 +45,13 @@ test "a bad value is reported with its place" {
 test "a misspelled field is refused, so damaged books aren't counted as good" {
   expect mistake_after("condition", "conditon").contains("conditon")
 }
+
+test "a trip's rates are zero if they're left out, and are checked like other prices" {
+  freight = read(riverside).freight
+  expect freight.per_trip == 0 and freight.per_trip_mile == 0
+
+  rate = each("per_trip", "per_trip_mile")
+  expect mistake_after("0.12", "0.12, \"{rate}\": 1000000000") == "nothing"
+  wrong = each("-25", "0.001", "1000000000.01", "null", "true")
+  expect mistake_after("0.12", "0.12, \"{rate}\": {wrong}").contains("\"freight.{rate}\"")
+}

@@ -151,6 +151,7 @@ CrashingModule is OldModule {
     List.filled(listed.schools.size, List.filled(listed.schools.size, Size(0)))
   }
 
+  fn price_trips(self, _listed: Inventory) -> List<List<Size>> { panic("Python died") }
   fn fill_shortages(self, _listed: Inventory) -> List<Delivery> { panic("Python died") }
 }
 

@@ -15,10 +15,17 @@ def usable_by_name(inventory):
     )
 
 
-def transfer_prices_by_name(inventory):
+def prices_by_name(inventory, flat_rate, mile_rate):
     places = {school.name: (school.latitude, school.longitude) for school in inventory.schools}
-    freight = inventory.freight
-    return textbooks.price_transfers(places, cents(freight.per_copy), cents(freight.per_copy_mile))
+    return textbooks.price_transfers(places, cents(flat_rate), cents(mile_rate))
+
+
+def transfer_prices_by_name(inventory):
+    return prices_by_name(inventory, inventory.freight.per_copy, inventory.freight.per_copy_mile)
+
+
+def by_position(inventory, prices):
+    return [[prices[sender.name, receiver.name] for receiver in inventory.schools] for sender in inventory.schools]
 
 
 def count_usable(inventory):
@@ -27,8 +34,13 @@ def count_usable(inventory):
 
 
 def price_transfers(inventory):
-    prices = transfer_prices_by_name(inventory)
-    return [[prices[sender.name, receiver.name] for receiver in inventory.schools] for sender in inventory.schools]
+    return by_position(inventory, transfer_prices_by_name(inventory))
+
+
+def price_trips(inventory):
+    """The old module knows nothing of trips, but their charges follow its formula for a copy."""
+    freight = inventory.freight
+    return by_position(inventory, prices_by_name(inventory, freight.per_trip, freight.per_trip_mile))
 
 
 def fill_shortages(inventory):

@@ -14,6 +14,9 @@ pub port OldModule {
   // What it costs to send one copy, in cents, by sender and then by receiver.
   price_transfers(inventory: Inventory) readonly -> List<List<Size>> fails LibraryError
 
+  // What a trip costs, in cents, by one school and then by the other.
+  price_trips(inventory: Inventory) readonly -> List<List<Size>> fails LibraryError
+
   // The stage that this program replaces. It's only run to compare with.
   fill_shortages(inventory: Inventory) readonly -> List<Delivery> fails LibraryError
 }
