@@ -3,36 +3,12 @@ import ./district { Class, Edition }
 import ./plan { Source }
 import ./samples {
   cheapest_by_brute_force, deliver, good_plan, least_without_shipping, random_district,
-  settled_district, two_schools, with_more_students,
+  random_valid_plan, settled_district, two_schools, with_more_students,
 }
 import ./second_solver { best_score }
 
 type SchoolCount = Int where 1 <= it <= 4
 type ClassCount = Int where 0 <= it <= 5
-
-// A valid plan that's made without the search: each class has a random edition, which it takes from
-// the schools in a random order, and it buys the rest.
-fn random_valid_plan(district: District, seed: u32) -> List<Delivery> {
-  var rng = random.new(seed), stock = district.usable, deliveries = List<Delivery>()
-  for class, wanted in district.classes {
-    edition = wanted.accepts[rng.below(wanted.accepts.size)]
-    var shortage: Int = wanted.students, schools = List.filled_by(stock.size, school => school)
-    rng.shuffle(edit schools)
-    for school in schools {
-      copies = min(shortage, stock[school][edition])
-      if copies > 0 {
-        deliveries.push(deliver(class, edition, :school(school), copies))
-      }
-
-      stock[school][edition] -= copies
-      shortage -= copies
-    }
-
-    if shortage > 0 { deliveries.push(deliver(class, edition, :bought, shortage)) }
-  }
-
-  deliveries
-}
 
 test "even with no search, it costs no more than a valid old plan" (
   seed: u32,

@@ -98,6 +98,79 @@ pub spec fn no_plan_costs_less(district: District, amount: Int) -> Bool {
   }
 }
 
+// A *trip* joins two schools, and `from` is the one that comes first in the district.
+pub spec fn trip_charge(district: District, from: Int, to: Int) -> Int {
+  charges = district.trip_charges else return 0
+  row = charges.get(from) else return 0
+  row.get(to) else 0
+}
+
+pub spec fn is_sent(district: District, delivery: Delivery, sender: Int, receiver: Int) -> Bool {
+  delivery.source is :school(giver)
+    and district.classes.get(delivery.class) is some(class)
+    and giver == sender
+    and class.school == receiver
+}
+
+pub spec fn is_between(district: District, delivery: Delivery, from: Int, to: Int) -> Bool {
+  is_sent(district, delivery, from, to) or is_sent(district, delivery, to, from)
+}
+
+pub spec fn needs_trip(district: District, plan: [Delivery], from: Int, to: Int) -> Bool {
+  any delivery in plan { is_between(district, delivery, from, to) }
+}
+
+// Each pair of schools is charged once, however much travels between them.
+pub spec fn cost_of_trips(district: District, plan: [Delivery]) -> Int {
+  range_list(0, district.schools.size).sum(from => cost_of_trips_from(district, plan, from))
+}
+
+pub spec fn cost_of_trips_from(district: District, plan: [Delivery], from: Int) -> Int {
+  range_list(from + 1, district.schools.size).sum(to => charge_paid(district, plan, from, to))
+}
+
+pub spec fn charge_paid(district: District, plan: [Delivery], from: Int, to: Int) -> Int {
+  if needs_trip(district, plan, from, to) { trip_charge(district, from, to) } else { 0 }
+}
+
+// The copies of all editions that one school sends to another.
+pub spec fn copies_carried(
+  district: District,
+  plan: [Delivery],
+  sender: Int,
+  receiver: Int,
+) -> Int {
+  plan.sum(delivery => if is_sent(district, delivery, sender, receiver) {
+    delivery.copies
+  } else {
+    0
+  })
+}
+
+pub spec fn freight_between(district: District, plan: [Delivery], from: Int, to: Int) -> Int {
+  plan.sum(delivery => {
+    if not is_between(district, delivery, from, to) { return 0 }
+    delivery.copies * price_of(district, delivery)
+  })
+}
+
+// What it would cost to buy the copies that a trip carries.
+pub spec fn worth_between(district: District, plan: [Delivery], from: Int, to: Int) -> Int {
+  plan.sum(delivery => {
+    if not is_between(district, delivery, from, to) { return 0 }
+    delivery.copies * (district.editions.get(delivery.edition)?.price else 0)
+  })
+}
+
+pub spec fn every_trip_pays(district: District, plan: [Delivery]) -> Bool {
+  every from in 0..district.schools.size {
+    every to in from + 1..district.schools.size {
+      charge_paid(district, plan, from, to) + freight_between(district, plan, from, to)
+        <= worth_between(district, plan, from, to)
+    }
+  }
+}
+
 // The rest of the cost is for shipping.
 pub spec fn cost_of_purchases(district: District, plan: [Delivery]) -> Int {
   plan.sum(delivery => {

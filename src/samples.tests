@@ -66,6 +66,46 @@ pub fn random_district(seed: Int, school_count: Size, class_count: Size) -> Dist
   }
 }
 
+pub fn with_trip_charge(district: District, charge: Size) -> District {
+  count = district.schools.size
+  District { ..district, trip_charges: List.filled(count, List.filled(count, charge)) }
+}
+
+// Trips may cost next to nothing, or more than a class's books. A few are free.
+pub fn with_trip_charges(district: District, seed: u32) -> District {
+  var rng = random.stream(seed, 1)
+  (count, most) = (district.schools.size, 3 << (2 * rng.below(5)))
+  charges = List.filled_by(
+    count,
+    _ => List.filled_by(count, _ => Size(if rng.below(8) == 0 { 0 } else { rng.below(most) })),
+  )
+  District { ..district, trip_charges: charges }
+}
+
+// A valid plan that's made without the search: each class has a random edition, which it takes from
+// the schools in a random order, and it buys the rest.
+pub fn random_valid_plan(district: District, seed: u32) -> List<Delivery> {
+  var rng = random.new(seed), stock = district.usable, deliveries = List<Delivery>()
+  for class, wanted in district.classes {
+    edition = wanted.accepts[rng.below(wanted.accepts.size)]
+    var shortage: Int = wanted.students, schools = List.filled_by(stock.size, school => school)
+    rng.shuffle(edit schools)
+    for school in schools {
+      copies = min(shortage, stock[school][edition])
+      if copies > 0 {
+        deliveries.push(deliver(class, edition, :school(school), copies))
+      }
+
+      stock[school][edition] -= copies
+      shortage -= copies
+    }
+
+    if shortage > 0 { deliveries.push(deliver(class, edition, :bought, shortage)) }
+  }
+
+  deliveries
+}
+
 // Each school has the books for one hidden choice of editions, and now and then a few more. It has
 // `choice_count` classes that accept several editions, if there are several, and up to three that
 // accept one. The classes are in no order, and an edition or all the freight may be free.
