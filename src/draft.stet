@@ -2,7 +2,7 @@
 import ./annealing { Choices }
 import ./district { District }
 import ./floor { Rent, Rents }
-import ./plan { Delivery }
+import ./plan { Delivery, Source }
 import ./supply { Supply }
 
 pub type Draft {
@@ -48,14 +48,23 @@ pub fn Draft.choose_all(edit self, editions: [Size?]) {
   for class, edition in editions { @choose(class, edition) }
 }
 
-// Shares out what each school gets among its classes, which all need to have an edition.
+// Every class needs to have an edition.
 pub fn Draft.deliveries(self) -> List<Delivery> {
-  var unshared = @supplies.map(
+  sources = @supplies.map(
     supply => List.filled_by(@district.schools.size, school => supply.sources(school))
   )
+  share_out(@district, @all(), sources)
+}
+
+// Shares out what each school gets among its classes. That's listed by edition and then by school.
+pub fn share_out(
+  district: District,
+  editions: [Size],
+  take unshared: List<List<List<(Source, Int)>>>,
+) -> List<Delivery> {
   var deliveries = List<Delivery>()
-  for class, wanted in @district.classes {
-    edition = @edition_of(class)
+  for class, wanted in district.classes {
+    edition = editions[class]
     var shortage: Int = wanted.students
     for edit lot in unshared[edition][wanted.school] {
       copies = min(shortage, lot.1)

@@ -97,9 +97,11 @@ pub fn charge(district: District, one: Size, other: Size) -> Size {
   charges[min(one, other)][max(one, other)]
 }
 
-// Whether no trip costs more, with its freight, than buying the books that it carries.
+// A trip *pays* if it costs no more, with its freight, than buying the books that it carries.
+pub fn Trip.pays(self) -> Bool { @charge + @load.freight <= @load.worth }
+
 pub fn all_pay(district: District, plan: [Delivery]) -> Bool {
   claim result == rules.every_trip_pays(district, plan)
 
-  needed(district, plan).all(trip => trip.charge + trip.load.freight <= trip.load.worth)
+  needed(district, plan).all(trip => trip.pays())
 }

@@ -1,0 +1,130 @@
+// A choice of editions and of trips, with the cheapest shipments for that choice.
+import ./annealing { Choices }
+import ./district { District }
+import ./draft
+import ./flow { Flow }
+import ./plan { Delivery }
+import ./supply
+import ./trips { Trip }
+
+// All that has to be chosen, since the shipments follow from it.
+pub data Outline {
+  editions: List<Size>,  // by class
+  trips: List<(Size, Size)>,
+}
+
+pub fn outline_of(editions: [Size], listed: [Trip]) -> Outline {
+  Outline { editions, trips: listed.map(trip => (trip.from, trip.to)) }
+}
+
+pub type Routing {
+  pub readonly district: read District,
+  pub readonly partners: List<List<Size>>,  // by school, the schools that it has a trip with
+  pub readonly trip_count: Int = 0,
+  editions: List<Size>,  // by class
+  flows: List<Flow>,     // by edition
+  cent: Int,
+  charges: Int = 0,  // in cents, for all the trips, even those that carry nothing
+}
+
+pub fn Routing.new(district: District, outline: Outline) -> Routing {
+  from district
+
+  var flows = List<Flow>()
+  for edition, listed in district.editions { flows.push(Flow(district, edition, listed.price)) }
+  var routing = Routing {
+    district,
+    partners: List.filled(district.schools.size, List<Size>()),
+    editions: outline.editions,
+    flows,
+    cent: supply.weight_of_a_cent(district),
+  }
+
+  for (one, other) in outline.trips { routing.toggle_trip(one, other) }
+  for class, wanted in district.classes {
+    routing.flows[outline.editions[class]].change_demand(wanted.school, wanted.students)
+  }
+
+  routing
+}
+
+// Drops trips until each one that's left carries something, and costs no more than its books. That
+// never adds weight, since those books could be bought instead.
+pub fn without_losses(district: District, outline: Outline) -> Routing {
+  from district
+
+  var routing = Routing(district, outline)
+  loop {
+    kept = trips.needed(district, routing.deliveries()).filter(trip => trip.pays())
+    if kept.size == routing.trip_count { return routing }
+    routing = Routing(district, outline_of(outline.editions, kept))
+  }
+}
+
+// Adds a trip between two schools, or drops it if they have one.
+pub fn Routing.toggle_trip(edit self, one: Size, other: Size) {
+  if @partners[one].has(other) {
+    @partners[one].retain(partner => partner != other)
+    @partners[other].retain(partner => partner != one)
+    @trip_count -= 1
+    @charges -= trips.charge(@district, one, other)
+    for edit flow in @flows { flow.separate(one, other) }
+  } else {
+    @partners[one].push(other)
+    @partners[other].push(one)
+    @trip_count += 1
+    @charges += trips.charge(@district, one, other)
+    for edit flow in @flows { flow.join(one, other) }
+  }
+}
+
+pub fn Routing.outline(self) -> Outline {
+  var pairs = List<(Size, Size)>()
+  for school, partners in @partners {
+    for partner in partners {
+      if school < partner { pairs.push((school, partner)) }
+    }
+  }
+
+  Outline { editions: @editions, trips: pairs }
+}
+
+pub fn Routing.deliveries(self) -> List<Delivery> {
+  sources = @flows.map(flow => List.filled_by(@partners.size, school => flow.sources(school)))
+  draft.share_out(@district, @editions, sources)
+}
+
+pub Routing is Choices {
+  fn all(self) -> List<Size> { @editions }
+  fn edition_of(self, class: Size) -> Size { @editions[class] }
+  fn weight(self) -> Int { @charges * @cent + @flows.sum(flow => flow.weight) }
+  fn work(self) -> Int { @flows.sum(flow => flow.work) }
+
+  fn marginal_weight(self, class: Size, edition: Size) -> Int {
+    wanted = @district.classes[class]
+    wanted.students * @flows[edition].marginal_weight(wanted.school)
+  }
+
+  fn change(edit self, class: Size, edition: Size) {
+    wanted = @district.classes[class]
+    @flows[@editions[class]].change_demand(wanted.school, -wanted.students)
+    @flows[edition].change_demand(wanted.school, wanted.students)
+    @editions[class] = edition
+  }
+
+  fn trade(edit self, one: Size, other: Size) {
+    (first, second) = (@editions[one], @editions[other])
+    school = @district.classes[one].school
+    if school != @district.classes[other].school {
+      @change(one, second)
+      return @change(other, first)
+    }
+
+    // Within a school, only the difference in their sizes has to be shipped.
+    difference = @district.classes[one].students - @district.classes[other].students
+    (shrinking, growing) = if difference > 0 { (first, second) } else { (second, first) }
+    @flows[shrinking].change_demand(school, -difference.abs())
+    @flows[growing].change_demand(school, difference.abs())
+    @editions.swap(one, other)
+  }
+}
