@@ -53,7 +53,7 @@ proof fn one_edition_is_chosen(district: District, choices: [Size?], class: Size
   claim floor.holds(district, choices, cost)
 
   prove every plan: List<Delivery> {
-    if floor.follows(district, plan, choices) { rules.cost(district, plan) >= cost }
+    if floor.follows(district, plan, choices) { rules.cost_by_copy(district, plan) >= cost }
   } by {
     prove rules.copies_for(plan, class) > 0
   }

@@ -3,7 +3,7 @@
 // Suppose that each school charged a *rent* for its copies, and never ran out. Each class would
 // then just take its cheapest offer. A real plan can't pay less than that, and can't pay more rent
 // than all the usable copies would earn. So the difference is a floor, whatever the rents are. Good
-// rents only make it higher.
+// rents only make it higher. Costs here leave out trips, which can only add to them.
 part proofs/floor
 
 import ./district { District }
@@ -25,7 +25,7 @@ pub spec fn follows(district: District, plan: [Delivery], choices: [Size?]) -> B
 // Every plan that follows the choices costs at least this much.
 pub spec fn holds(district: District, choices: [Size?], cents: Int) -> Bool {
   every plan: List<Delivery> {
-    if follows(district, plan, choices) { rules.cost(district, plan) >= cents }
+    if follows(district, plan, choices) { rules.cost_by_copy(district, plan) >= cents }
   }
 }
 
@@ -40,13 +40,15 @@ pub fn reaches(district: District, choices: [Size?], rents: Rents, cents: Int) -
 // The result is in the rents' units.
 fn height(district: District, choices: [Size?], rents: Rents) -> Int {
   claim every plan: List<Delivery> {
-    if follows(district, plan, choices) { result <= rents.scale * rules.cost(district, plan) }
+    if follows(district, plan, choices) {
+      result <= rents.scale * rules.cost_by_copy(district, plan)
+    }
   }
 
   prove every plan: List<Delivery> {
     if rules.is_valid(district, plan) {
       paid(district, plan, rents, district.classes.size)
-        <= rents.scale * rules.cost(district, plan)
+        <= rents.scale * rules.cost_by_copy(district, plan)
           + all_rent(district, rents, district.schools.size)
     }
   } by {

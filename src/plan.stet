@@ -1,6 +1,7 @@
 // A plan is a list of deliveries to classes. This module checks and prices one, whoever made it.
 import ./district { District }
 import ./rules
+import ./trips
 
 pub type Source = school(Size) | bought
 pub type Batch = Int where 1 <= it <= 1_000_000_000
@@ -156,12 +157,13 @@ pub fn price(district: District, edition: Size, source: Source, school: Size) ->
   }
 }
 
-pub data Cost { shipping: Int = 0, purchases: Int = 0 }
+pub data Cost { shipping: Int = 0, trips: Int = 0, purchases: Int = 0 }
 
-pub fn Cost.total(self) -> Int { @shipping + @purchases }
+pub fn Cost.total(self) -> Int { @shipping + @trips + @purchases }
 
 pub fn cost(district: District, plan: [Delivery]) -> Cost {
-  claim result.shipping + result.purchases == rules.cost(district, plan)
+  claim result.shipping + result.purchases == rules.cost_by_copy(district, plan)
+  claim result.trips == rules.cost_of_trips(district, plan)
   claim result.purchases == rules.cost_of_purchases(district, plan)
 
   var bill = Cost {}
@@ -172,6 +174,10 @@ pub fn cost(district: District, plan: [Delivery]) -> Cost {
       :bought => bill.purchases += amount
       :school(_) => bill.shipping += amount
     }
+  }
+
+  if district.trip_charges is not none {
+    bill.trips = trips.needed(district, plan).sum(trip => trip.charge)
   }
 
   bill

@@ -1,4 +1,4 @@
-import ./samples { deliver, good_plan, two_schools }
+import ./samples { deliver, good_plan, two_schools, with_trip_charge }
 
 // The faults of the good plan, once its purchase is replaced.
 fn faults_with(replacement: [Delivery]) -> List<Fault> {
@@ -8,6 +8,9 @@ fn faults_with(replacement: [Delivery]) -> List<Fault> {
 expect faults(two_schools(), good_plan()) == []
 expect faults(two_schools(), []) == [:short(0), :short(1)]
 expect cost(two_schools(), good_plan()) == Cost { shipping: 500, purchases: 9000 }
+
+expect cost(with_trip_charge(two_schools(), 2500), good_plan())
+  == Cost { shipping: 500, trips: 2500, purchases: 9000 }
 
 test "one copy too few is a fault, and one too many isn't" {
   expect faults_with([]) == [:short(1)]

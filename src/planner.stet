@@ -6,8 +6,10 @@ import ./district { District }
 import ./draft { Draft }
 import ./exhaustive
 import ./plan { Delivery }
+import ./routing { Outline }
 import ./rules
 import ./sketch { Sketch }
+import ./trips
 
 // How long to search for, as a percentage of the usual.
 pub type Effort = Int where 0 <= it <= 1_000_000
@@ -31,6 +33,14 @@ pub fn make_plan(district: District, old_plan: [Delivery], effort: Effort) -> An
     rules.sends_and_buys_nothing(district, result.deliveries)
   }
 
+  claim if district.trip_charges is not none { rules.every_trip_pays(district, result.deliveries) }
+
+  // Planning for trips never loses to ignoring them.
+  claim any plan_by_copy(_, _) returned by_copy {
+    rules.cost(district, result.deliveries) <= rules.cost(district, by_copy.deliveries)
+      and if district.trip_charges is none { result.deliveries == by_copy.deliveries }
+  }
+
   claim if result.is_cheapest {
     rules.no_plan_costs_less(district, rules.cost(district, result.deliveries))
   }
@@ -41,8 +51,16 @@ pub fn make_plan(district: District, old_plan: [Delivery], effort: Effort) -> An
   var alone_editions = copy old_editions
   alone_bill = alone.improve(district, edit alone_editions)
   var draft = best_draft(district, old_editions, alone_editions, effort)
-  is_cheapest = exhaustive.improve(edit draft, exhaustive_budget / 100 * effort)
-  answer = Answer { deliveries: draft.deliveries(), is_cheapest }
+  by_copy = plan_by_copy(edit draft, effort)
+  var answer = by_copy
+  if district.trip_charges is not none {
+    answer = plan_with_trips(district, [
+      routing.outline_of(draft.all(), trips.needed(district, by_copy.deliveries)),
+      routing.outline_of(old_editions, trips.needed(district, old_plan)),
+      routing.outline_of(alone_editions, []),
+    ])
+  }
+
   if not plan.fits(district, answer.deliveries)
       or not plan.faults(district, answer.deliveries).is_empty() {
     panic("the search made an invalid plan")
@@ -55,6 +73,16 @@ pub fn make_plan(district: District, old_plan: [Delivery], effort: Effort) -> An
   cost = plan.cost(district, answer.deliveries).total()
   if plan.faults(district, old_plan).is_empty() and cost > plan.cost(district, old_plan).total() {
     panic("the search lost the old plan that it started from")
+  }
+
+  if district.trip_charges is not none {
+    if not trips.all_pay(district, answer.deliveries) {
+      panic("the search made a trip that costs more than its books")
+    }
+
+    if cost > plan.cost(district, by_copy.deliveries).total() {
+      panic("the search lost the plan that it made without trip charges")
+    }
   }
 
   if alone_bill is some(bill) {
@@ -75,6 +103,19 @@ pub fn make_plan(district: District, old_plan: [Delivery], effort: Effort) -> An
   }
 
   answer
+}
+
+// The plan that's made without trip charges, which a draft knows nothing of.
+fn plan_by_copy(edit draft: Draft, effort: Effort) -> Answer {
+  is_cheapest = exhaustive.improve(edit draft, exhaustive_budget / 100 * effort)
+  Answer { deliveries: draft.deliveries(), is_cheapest }
+}
+
+// It's no worse than any of the `starts`, which is why the plan can't cost more than theirs do.
+fn plan_with_trips(district: District, starts: [Outline]) -> Answer {
+  routings = starts.map(start => routing.without_losses(district, start))
+  best = routings.min_by(each => each.weight()) else panic("there's somewhere to start")
+  Answer { deliveries: best.deliveries(), is_cheapest: false }
 }
 
 // It's no worse than the editions that the schools would choose alone, with the cheapest shipments

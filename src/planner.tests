@@ -3,7 +3,7 @@ import ./district { Class, Edition }
 import ./plan { Source }
 import ./samples {
   cheapest_by_brute_force, deliver, good_plan, least_without_shipping, random_district,
-  random_valid_plan, settled_district, two_schools, with_more_students,
+  random_valid_plan, settled_district, two_schools, with_more_students, with_trip_charges,
 }
 import ./second_solver { best_score }
 
@@ -204,4 +204,32 @@ test "no sum overflows at the highest prices that are allowed" {
   answer = make_plan(district, [], 1)
   expect answer.is_cheapest
   expect plan.cost(district, answer.deliveries).total() == best_score(sample).0 * crowd * markup
+}
+
+test "with trips, it costs no more than a valid old plan, or than ignoring them" (
+  seed: u32,
+  schools: SomeSchools,
+) {
+  set_time_limit(120s)
+  sample = random_district(seed, schools, 10)
+  (district, old_plan) = (with_trip_charges(sample, seed), random_valid_plan(sample, seed))
+  deliveries = make_plan(district, old_plan, seed % 2).deliveries
+  cost = plan.cost(district, deliveries).total()
+  expect cost <= plan.cost(district, old_plan).total()
+  expect cost <= plan.cost(district, make_plan(sample, old_plan, seed % 2).deliveries).total()
+  expect trips.all_pay(district, deliveries)
+}
+
+test "with trips, no plan costs more than going without shipping" (
+  seed: u32,
+  schools: SomeSchools,
+  editions: EditionCount,
+) {
+  set_time_limit(120s)
+  settled = with_trip_charges(settled_district(seed, schools, editions, 3), seed)
+  expect make_plan(settled, [], 0).deliveries.all(delivery => is_at_home(settled, delivery))
+
+  district = with_more_students(settled, seed)
+  deliveries = make_plan(district, [], 0).deliveries
+  expect plan.cost(district, deliveries).total() <= least_without_shipping(district).0
 }

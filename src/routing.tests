@@ -30,9 +30,7 @@ test "dropping losses leaves a valid plan that's no heavier, in which every trip
   expect plan.has_one_copy_per_student(district, deliveries)
   expect trips.all_pay(district, deliveries)
   expect routing.weight() <= Routing(district, outline).weight()
-
-  charges = trips.needed(district, deliveries).sum(trip => trip.charge)
-  expect routing.weight() / routing.cent == plan.cost(district, deliveries).total() + charges
+  expect routing.weight() / routing.cent == plan.cost(district, deliveries).total()
 }
 
 test "after any changes, a routing weighs the same as one that's made afresh" (seed: u32) {

@@ -89,6 +89,10 @@ pub spec fn price_of(district: District, delivery: Delivery) -> Int {
 }
 
 pub spec fn cost(district: District, plan: [Delivery]) -> Int {
+  cost_by_copy(district, plan) + cost_of_trips(district, plan)
+}
+
+pub spec fn cost_by_copy(district: District, plan: [Delivery]) -> Int {
   plan.sum(delivery => delivery.copies * price_of(district, delivery))
 }
 
@@ -171,7 +175,7 @@ pub spec fn every_trip_pays(district: District, plan: [Delivery]) -> Bool {
   }
 }
 
-// The rest of the cost is for shipping.
+// The rest of the cost by the copy is for shipping.
 pub spec fn cost_of_purchases(district: District, plan: [Delivery]) -> Int {
   plan.sum(delivery => {
     if delivery.source is :bought { delivery.copies * price_of(district, delivery) } else { 0 }

@@ -139,7 +139,8 @@ proof fn rent_to_schools(district: District, plan: [Delivery], rents: Rents, cou
 proof fn paid_is_cost_and_rent(district: District, plan: [Delivery], rents: Rents) {
   require rules.fits(district, plan)
   claim paid(district, plan, rents, district.classes.size)
-    == rents.scale * rules.cost(district, plan) + rent_before(plan, rents, district.schools.size, 0)
+    == rents.scale * rules.cost_by_copy(district, plan)
+      + rent_before(plan, rents, district.schools.size, 0)
 
   if not plan.is_empty() {
     paid_is_cost_and_rent(district, plan[..plan.size - 1], rents)
@@ -149,7 +150,8 @@ proof fn paid_is_cost_and_rent(district: District, plan: [Delivery], rents: Rent
 proof fn pays_cost_and_rent(district: District, plan: [Delivery], rents: Rents) {
   require rules.is_valid(district, plan)
   claim paid(district, plan, rents, district.classes.size)
-    <= rents.scale * rules.cost(district, plan) + all_rent(district, rents, district.schools.size)
+    <= rents.scale * rules.cost_by_copy(district, plan)
+      + all_rent(district, rents, district.schools.size)
 
   paid_is_cost_and_rent(district, plan, rents)
   rent_to_schools(district, plan, rents, district.schools.size)
