@@ -55,6 +55,17 @@ test "a school that could supply itself still trades books if that's cheaper for
   expect_report("cheaper_by_sending", each(0, 100))
 }
 
+test "if both rates for trips are zero, the report says nothing of them" {
+  expect run_on(riverside.replace("0.12", `0.12, "per_trip": 0, "per_trip_mile": 0`)) == 0
+  expect Stdout.out == riverside_report
+}
+
+test "a negative charge for a trip is exit code 1" {
+  expect run_on(district_file("fifteen_schools.json").replace(`"per_trip": 25`, `"per_trip": -25`))
+    == 1
+  expect Stdout.out == "" and Log.lines[0].contains("per_trip")
+}
+
 test "an empty district has nothing to send or buy" {
   expect run_on(`{"editions": [], "freight": {"per_copy": 0, "per_copy_mile": 0}, "schools": []}`)
     == 0

@@ -26,6 +26,10 @@ pub fn text(district: District, answer: Answer, old_plan: [Delivery]) -> Text {
       }
   }
 
+  proved require if district.trip_charges is not none {
+    rules.every_trip_pays(district, answer.deliveries)
+  }
+
   proved require if answer.is_cheapest {
     rules.no_plan_costs_less(district, rules.cost(district, answer.deliveries))
   }
@@ -48,13 +52,22 @@ pub fn text(district: District, answer: Answer, old_plan: [Delivery]) -> Text {
 
 fn lay_out(shown: Sections) -> Text {
   accounts = ["Owned", "Received", "Bought", "Sent", "In classes", "Unusable", "Left over"]
-  [
+  var costs: List<Str> = ["Shipping", "Purchases", "Total"]
+  var tables: List<Text> = [
     section("Classes", ["School", "Class", "Edition"], ["Copies"], shown.classes),
     packing_lists(shown.packing_lists),
+  ]
+  if shown.trips is some(rows) {
+    tables.push(section("Trips", ["From", "To"], ["Out", "Back", "Charge"], rows))
+    costs.insert(1, "Trips")
+  }
+
+  tables.append([
     section("Purchases", ["Deliver to", "Edition"], ["Copies", "Each", "Cost"], shown.purchases),
     section("Books", ["School", "Edition"], accounts, shown.books),
-    section("Costs", ["Plan"], ["Shipping", "Purchases", "Total"], shown.costs),
-  ].join("\n")
+    section("Costs", ["Plan"], costs, shown.costs),
+  ])
+  tables.join("\n")
 }
 
 fn packing_lists(lists: [PackingList]) -> Text {

@@ -1,4 +1,4 @@
-import ./samples { deliver, good_plan, random_district, two_schools }
+import ./samples { deliver, good_plan, random_district, two_schools, with_trip_charge }
 
 fn beside(old_plan: [Delivery]) -> Text {
   text(two_schools(), Answer { deliveries: good_plan(), is_cheapest: false }, old_plan)
@@ -42,4 +42,26 @@ test "a name can't send control characters to the terminal" {
   district = District { ..two_schools(), schools: ["No\x1b[2Jrth", "Sou\nth"] }
   shown = text(district, Answer { deliveries: good_plan(), is_cheapest: true }, [])
   expect not shown.has('\x1b') and not shown.contains("Sou\n")
+}
+
+test "where trips are charged, they're listed, and counted in both costs and in the saving" {
+  answer = Answer { deliveries: good_plan(), is_cheapest: false }
+  old_plan = [deliver(0, 0, :school(0), 10), deliver(1, 1, :bought, 8)]
+  shown = text(with_trip_charge(two_schools(), 2500), answer, old_plan)
+  listed = """
+      South    new           5  $1.00  $5.00
+
+    Trips
+      From   To     Out  Back  Charge
+      North  South    5     0  $25.00
+
+    Purchases
+    """
+  costs = """
+    Costs
+      Plan  Shipping   Trips  Purchases    Total
+      New      $5.00  $25.00     $90.00  $120.00
+      Old      $0.00   $0.00    $720.00  $720.00
+    """
+  expect shown.contains(listed) and shown.contains(costs) and shown.ends_with("saves $600.00.\n")
 }

@@ -4,6 +4,7 @@ import ./ledger { Account }
 import ./orders { Parcel }
 import ./plan { Delivery, Source }
 import ./rules
+import ./trips { Trip }
 
 pub data Row { names: List<Text>, counts: List<Int> = [], cents: List<Int> = [] }
 pub data PackingList { sender: Text, rows: List<Row> }
@@ -11,6 +12,7 @@ pub data PackingList { sender: Text, rows: List<Row> }
 pub data Sections {
   classes: List<Row>,
   packing_lists: List<PackingList>,  // by school, even if it sends nothing
+  trips: List<Row>?,                 // none if the district doesn't pay for trips
   purchases: List<Row>,
   books: List<Row>,
   costs: List<Row>,
@@ -25,6 +27,8 @@ pub spec fn shows(
 ) -> Bool {
   shows_classes(sections.classes, district, deliveries)
     and shows_packing_lists(sections.packing_lists, district, deliveries)
+    and (sections.trips is none) == (district.trip_charges is none)
+    and if sections.trips is some(rows) { shows_trips(rows, district, deliveries) }
     and shows_parcels(sections.purchases, district, deliveries, :bought)
     and sections.costs is [new_row, old_row]
     and shows_cost(new_row, "New", district, deliveries)
@@ -77,10 +81,33 @@ spec fn shows_parcel(row: Row, district: District, parcel: Parcel, source: Sourc
     and district.editions.get(parcel.edition)?.name == edition
 }
 
+spec fn shows_trips(rows: [Row], district: District, deliveries: [Delivery]) -> Bool {
+  any listed: List<Trip> {
+    trips.are_trips_of(listed, district, deliveries)
+      and listed.sum(trip => trip.charge) == rules.cost_of_trips(district, deliveries)
+      and rows.size == listed.size
+      and every at, trip in listed { shows_trip(rows[at], district, trip) }
+  }
+}
+
+spec fn shows_trip(row: Row, district: District, trip: Trip) -> Bool {
+  row.counts == [trip.load.out, trip.load.back]
+    and row.cents == [trip.charge]
+    and row.names is [from, to]
+    and district.schools.get(trip.from) == from
+    and district.schools.get(trip.to) == to
+}
+
 spec fn shows_cost(row: Row, name: Str, district: District, deliveries: [Delivery]) -> Bool {
   (total, purchases) =
     (rules.cost(district, deliveries), rules.cost_of_purchases(district, deliveries))
-  row.names == [name] and row.cents == [total - purchases, purchases, total]
+  charges = rules.cost_of_trips(district, deliveries)
+  row.names == [name]
+    and if district.trip_charges is none {
+      row.cents == [total - purchases, purchases, total]
+    } else {
+      row.cents == [total - charges - purchases, charges, purchases, total]
+    }
 }
 
 pub fn Sections.new(district: District, deliveries: [Delivery], old_plan: [Delivery]) -> Sections {
@@ -90,6 +117,7 @@ pub fn Sections.new(district: District, deliveries: [Delivery], old_plan: [Deliv
   Sections {
     classes: class_rows(district, deliveries),
     packing_lists: packing_lists(district, deliveries),
+    trips: if district.trip_charges is none { none } else { trip_rows(district, deliveries) },
     purchases: parcel_rows(district, deliveries, :bought),
     books: book_rows(district, deliveries),
     costs: [cost_row("New", district, deliveries), cost_row("Old", district, old_plan)],
@@ -135,6 +163,16 @@ fn parcel_rows(district: District, deliveries: [Delivery], source: Source) -> Li
   })
 }
 
+fn trip_rows(district: District, deliveries: [Delivery]) -> List<Row> {
+  claim shows_trips(result, district, deliveries)
+
+  trips.needed(district, deliveries).map(trip => Row {
+    names: [district.schools[trip.from], district.schools[trip.to]],
+    counts: [trip.load.out, trip.load.back],
+    cents: [trip.charge],
+  })
+}
+
 fn figures(account: Account) -> List<Int> {
   Account { owned, received, bought, sent, in_classes, unusable, left_over } = account
   [owned, received, bought, sent, in_classes, unusable, left_over]
@@ -165,5 +203,7 @@ fn cost_row(name: Str, district: District, deliveries: [Delivery]) -> Row {
   claim shows_cost(result, name, district, deliveries)
 
   cost = plan.cost(district, deliveries)
-  Row { names: [name], cents: [cost.shipping, cost.purchases, cost.total()] }
+  var cents: List<Int> = [cost.shipping, cost.purchases, cost.total()]
+  if district.trip_charges is not none { cents.insert(1, cost.trips) }
+  Row { names: [name], cents }
 }
