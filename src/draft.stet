@@ -19,6 +19,15 @@ pub fn Draft.new(district: District) -> Draft {
   }
 }
 
+// `editions` has one for each class.
+pub fn of(district: District, editions: [Size]) -> Draft {
+  from district
+
+  var draft = Draft(district)
+  for class, edition in editions { draft.choose(class, edition) }
+  draft
+}
+
 // The rents that give the highest floor under the cost of these choices.
 pub fn Draft.rents(self) -> Rents {
   Rents {

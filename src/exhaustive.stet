@@ -8,12 +8,13 @@ const most_open_classes = 48
 type Best { editions: List<Size?>, weight: Int }
 
 // Replaces a complete draft with the lightest one that's found within `budget` work. Returns
-// whether the search finished, in which case there is no lighter one.
-pub fn improve(edit draft: Draft, budget: Int) -> Bool {
+// whether the search finished, in which case there is no lighter one. It only looks for drafts that
+// weigh less than `below`.
+pub fn improve(edit draft: Draft, budget: Int, below: Int = Int.max_value()) -> Bool {
   open = open_classes(draft.district)
   if open.size > most_open_classes { return false }
 
-  var best = Best { editions: draft.editions, weight: draft.weight() }
+  var best = Best { editions: draft.editions, weight: min(draft.weight(), below) }
   for class in open { draft.choose(class, none) }
   is_finished = branch(edit draft, open, draft.work() + budget, edit best)
   draft.choose_all(best.editions)

@@ -50,12 +50,12 @@ pub fn make_plan(district: District, old_plan: [Delivery], effort: Effort) -> An
   old_editions = starting_editions(district, old_plan)
   var alone_editions = copy old_editions
   alone_bill = alone.improve(district, edit alone_editions)
-  var draft = best_draft(district, old_editions, alone_editions, effort)
-  by_copy = plan_by_copy(edit draft, effort)
+  var drafted = best_draft(district, old_editions, alone_editions, effort)
+  by_copy = plan_by_copy(edit drafted, effort)
   var answer = by_copy
   if district.trip_charges is not none {
     answer = plan_with_trips(district, [
-      routing.outline_of(draft.all(), trips.needed(district, by_copy.deliveries)),
+      routing.outline_of(drafted.all(), trips.needed(district, by_copy.deliveries)),
       routing.outline_of(old_editions, trips.needed(district, old_plan)),
       routing.outline_of(alone_editions, []),
     ])
@@ -98,7 +98,7 @@ pub fn make_plan(district: District, old_plan: [Delivery], effort: Effort) -> An
   // No price is negative, so it doesn't matter whether the search finished.
   if cost == 0 { return Answer { ..answer, is_cheapest: true } }
 
-  if answer.is_cheapest and not cheapest.confirm(district, draft, cost) {
+  if answer.is_cheapest and not cheapest.confirm(district, drafted, cost) {
     panic("the search's plan couldn't be confirmed as the cheapest")
   }
 
@@ -128,14 +128,14 @@ fn best_draft(
   effort: Effort,
 ) -> Draft {
   least_alone_weight = Sketch(district, alone_editions).weight()
-  if least_alone_weight == 0 { return draft_of(district, alone_editions) }
+  if least_alone_weight == 0 { return draft.of(district, alone_editions) }
 
   var annealed = first_draft(district, old_editions)
   annealing.improve(district, edit annealed, annealing_budget(district) / 100 * effort)
   if annealed.weight() <= least_alone_weight { return annealed }
 
   // Solving a large draft afresh is far quicker than changing most of its editions.
-  settled = draft_of(district, alone_editions)
+  settled = draft.of(district, alone_editions)
   if settled.weight() < annealed.weight() { settled } else { annealed }
 }
 
@@ -148,18 +148,12 @@ fn first_draft(district: District, old_editions: [Size]) -> Draft {
   var rough = Sketch(district, old_editions)
   least_old_weight = rough.weight()
   annealing.improve(district, edit rough, open_class_count(district) * sketching_per_class)
-  sketched = draft_of(district, rough.all())
+  sketched = draft.of(district, rough.all())
 
   // A large draft takes many seconds to solve, and never weighs less than its sketch.
   if rough.all() == old_editions or sketched.weight() <= least_old_weight { return sketched }
-  kept = draft_of(district, old_editions)
+  kept = draft.of(district, old_editions)
   if sketched.weight() < kept.weight() { sketched } else { kept }
-}
-
-fn draft_of(district: District, editions: [Size]) -> Draft {
-  var draft = Draft(district)
-  for class, edition in editions { draft.choose(class, edition) }
-  draft
 }
 
 // For each class, the accepted edition that the old plan gives it most of.

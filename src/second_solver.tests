@@ -13,6 +13,35 @@ pub fn best_score(district: District) -> Score {
   (least / cent(district), least % cent(district))
 }
 
+// Tries every set of trips, and pays for all of them. Other schools are too dear to send between.
+pub fn best_score_with_trips(district: District) -> Score {
+  charges = district.trip_charges else return best_score(district)
+  count = district.schools.size
+  too_high = district.editions.sum(edition => edition.price) + 1
+  var best: Score = (Int.max_value(), 0)
+  for set in 0..1 << (count * (count - 1) / 2) {
+    var transfer_prices = district.transfer_prices, paid = 0, bits = set
+    for to in 0..count {
+      for from in 0..to {
+        if bits % 2 == 1 {
+          paid += charges[from][to]
+        } else {
+          transfer_prices[from][to] = too_high
+          transfer_prices[to][from] = too_high
+        }
+
+        bits /= 2
+      }
+    }
+
+    if paid > best.0 { continue }
+    (cents, moved) = best_score(District { ..district, transfer_prices })
+    if (cents + paid, moved) < best { best = (cents + paid, moved) }
+  }
+
+  best
+}
+
 // A cent outweighs moving every copy.
 fn cent(district: District) -> Int { district.classes.sum(class => class.students) + 1 }
 

@@ -1,0 +1,81 @@
+// Tries every choice of trips, by branch and bound. Only a very small district can be finished.
+//
+// The best plan that ignores trips sets a floor. If it needs a trip, there are two cases: that trip
+// isn't made, or it's paid for, and is free from then on. Each case is a district of its own.
+import ./district { District }
+import ./draft { Draft }
+import ./exhaustive
+import ./routing { Outline }
+import ./supply
+import ./trips { Trip }
+
+// With more schools than this there's no hope of finishing, and even one case is slow to solve.
+const most_schools = 100
+
+// The cases that a search went through. One that's `whole` has no plan that beats the best, even if
+// its remaining trips cost nothing.
+pub type Cases = whole | split(from: Size, to: Size, unmade: Cases, paid: Cases)
+
+// Sending a copy between the two schools costs more than buying it, so no good plan does.
+pub fn without_trip(district: District, from: Size, to: Size) -> District {
+  var transfer_prices = district.transfer_prices, too_high: Size = 0
+  for edition in district.editions { too_high = max(too_high, edition.price + 1) }
+  transfer_prices[from][to] = too_high
+  transfer_prices[to][from] = too_high
+  District { ..district, transfer_prices }
+}
+
+pub fn with_free_trip(district: District, from: Size, to: Size) -> District {
+  var charges = district.trip_charges else return district
+  charges[from][to] = 0
+  District { ..district, trip_charges: charges }
+}
+
+type Search { district: read District, best: Outline, weight: Int, work_left: Int }
+
+// Replaces `best` with the lightest outline that's found within `budget` work. Returns the cases if
+// the search finished, and then there is no lighter one. `lightest` has to be the lightest draft.
+pub fn improve(lightest: Draft, edit best: Outline, budget: Int) -> Cases? {
+  district = lightest.district
+  var search = Search {
+    district,
+    best,
+    weight: routing.Routing(district, best).weight(),
+    work_left: if district.schools.size > most_schools { 0 } else { budget },
+  }
+
+  cases = search.explore(district, lightest, 0)
+  best = search.best
+  cases
+}
+
+// `lightest` is the case's lightest draft, and `paid` is the weight of the trips that it has paid.
+fn Search.explore(edit self, case: District, lightest: Draft, paid: Int) -> Cases? {
+  if paid + lightest.weight() >= @weight { return :whole }
+
+  needed = trips.needed(case, lightest.deliveries())
+  found = routing.without_losses(@district, routing.outline_of(lightest.all(), needed))
+  @work_left -= found.work() + work_to_set_up(case)
+  if found.weight() < @weight { (@best, @weight) = (found.outline(), found.weight()) }
+  if paid + lightest.weight() >= @weight { return :whole }
+  if @work_left <= 0 { return none }
+
+  Trip { from, to, charge, .. } = needed.max_by(trip => trip.charge)
+    else panic("with no trip, the draft would weigh the same as its routing")
+
+  unmade_case = without_trip(case, from, to)
+  var detour = draft.of(unmade_case, lightest.all())
+  is_finished = exhaustive.improve(edit detour, @work_left, below: @weight - paid)
+  @work_left -= detour.work()
+  if not is_finished { return none }
+  unmade = try @explore(unmade_case, detour, paid)
+
+  now_paid = paid + charge * supply.weight_of_a_cent(case)
+  :split(from, to, unmade, try @explore(with_free_trip(case, from, to), lightest, now_paid))
+}
+
+// For copying a district, and making its drafts and routings.
+fn work_to_set_up(district: District) -> Int {
+  schools = district.schools.size
+  100 * (district.classes.size + district.editions.size * schools * schools)
+}
