@@ -1,14 +1,35 @@
 // Confirms that no valid plan costs less than a given amount, before the report says so. It goes
 // through the choices of editions again, but only dismisses one by a floor that's proved. The draft
 // just suggests the rents, so a mistake there can't get a dearer plan confirmed.
+import ./cases { Cases }
 import ./district { District }
 import ./draft { Draft }
 import ./exhaustive
 import ./floor
 import ./plan { Delivery }
 import ./rules
+import ./trips
 
-// The draft has to be complete.
+// Goes through the cases that the search for trips did. They're only a suggestion too.
+pub fn confirm_cases(district: District, suggested: Cases, cost: Int) -> Bool {
+  claim if result { rules.no_plan_costs_less(district, cost) }
+
+  :split(from, to, unmade, paid) = suggested else return confirm(
+    district,
+    draft.of(district, district.classes.map(class => class.accepts[0])),
+    cost,
+  )
+
+  from < to
+    and confirm_cases(cases.without_trip(district, from, to), unmade, cost)
+    and confirm_cases(
+      cases.with_free_trip(district, from, to),
+      paid,
+      cost - trips.charge(district, from, to),
+    )
+}
+
+// Confirms it even if trips cost nothing. The draft has to be complete.
 pub fn confirm(district: District, take draft: Draft, cost: Int) -> Bool {
   claim if result { rules.no_plan_costs_less(district, cost) }
 

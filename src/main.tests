@@ -55,6 +55,19 @@ test "a school that could supply itself still trades books if that's cheaper for
   expect_report("cheaper_by_sending", each(0, 100))
 }
 
+test "trips are listed for the driver, and counted in both plans' costs" {
+  expect_report("riverside_with_trips", 100)
+}
+
+test "a trip that only pays for both directions together is made" {
+  expect_report("one_trip_both_ways", 100)
+}
+
+test "a book is bought if its trip would cost more" { expect_report("cheaper_to_buy", 100) }
+test "one distant sender beats two near ones" { expect_report("one_distant_sender", 100) }
+test "a school sends its own copies on, and gets others" { expect_report("sending_on", 100) }
+test "a trip whose charge is $0.00 is listed" { expect_report("free_trip", 100) }
+
 test "if both rates for trips are zero, the report says nothing of them" {
   expect run_on(riverside.replace("0.12", `0.12, "per_trip": 0, "per_trip_mile": 0`)) == 0
   expect Stdout.out == riverside_report

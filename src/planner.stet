@@ -1,6 +1,7 @@
 // Makes the new plan. Nothing is proved about the search, so its answer is checked here.
 import ./alone
 import ./annealing
+import ./cases { Cases }
 import ./cheapest
 import ./district { District }
 import ./draft { Draft }
@@ -52,13 +53,20 @@ pub fn make_plan(district: District, old_plan: [Delivery], effort: Effort) -> An
   alone_bill = alone.improve(district, edit alone_editions)
   var drafted = best_draft(district, old_editions, alone_editions, effort)
   by_copy = plan_by_copy(edit drafted, effort)
-  var answer = by_copy
+  var answer = by_copy, searched: Cases? = none
   if district.trip_charges is not none {
-    answer = plan_with_trips(district, [
+    // The plan only gets lighter from here, which is why it can't cost more than any of these.
+    var outline = lightest_of(district, [
       routing.outline_of(drafted.all(), trips.needed(district, by_copy.deliveries)),
       routing.outline_of(old_editions, trips.needed(district, old_plan)),
       routing.outline_of(alone_editions, []),
     ])
+    if by_copy.is_cheapest {
+      searched = cases.improve(drafted, edit outline, exhaustive_budget / 100 * effort)
+    }
+
+    deliveries = routing.without_losses(district, outline).deliveries()
+    answer = Answer { deliveries, is_cheapest: searched is not none }
   }
 
   if not plan.fits(district, answer.deliveries)
@@ -98,8 +106,15 @@ pub fn make_plan(district: District, old_plan: [Delivery], effort: Effort) -> An
   // No price is negative, so it doesn't matter whether the search finished.
   if cost == 0 { return Answer { ..answer, is_cheapest: true } }
 
-  if answer.is_cheapest and not cheapest.confirm(district, drafted, cost) {
-    panic("the search's plan couldn't be confirmed as the cheapest")
+  if answer.is_cheapest {
+    is_confirmed = match searched {
+      some(suggested) => cheapest.confirm_cases(district, suggested, cost)
+      none => cheapest.confirm(district, drafted, cost)
+    }
+
+    if not is_confirmed {
+      panic("the search's plan couldn't be confirmed as the cheapest")
+    }
   }
 
   answer
@@ -111,11 +126,9 @@ fn plan_by_copy(edit draft: Draft, effort: Effort) -> Answer {
   Answer { deliveries: draft.deliveries(), is_cheapest }
 }
 
-// It's no worse than any of the `starts`, which is why the plan can't cost more than theirs do.
-fn plan_with_trips(district: District, starts: [Outline]) -> Answer {
-  routings = starts.map(start => routing.without_losses(district, start))
-  best = routings.min_by(each => each.weight()) else panic("there's somewhere to start")
-  Answer { deliveries: best.deliveries(), is_cheapest: false }
+fn lightest_of(district: District, outlines: [Outline]) -> Outline {
+  routings = outlines.map(outline => routing.without_losses(district, outline))
+  (routings.min_by(each => each.weight()) else panic("there's an outline")).outline()
 }
 
 // It's no worse than the editions that the schools would choose alone, with the cheapest shipments

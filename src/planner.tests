@@ -5,7 +5,7 @@ import ./samples {
   cheapest_by_brute_force, deliver, good_plan, least_without_shipping, random_district,
   random_valid_plan, settled_district, two_schools, with_more_students, with_trip_charges,
 }
-import ./second_solver { best_score }
+import ./second_solver { best_score, best_score_with_trips }
 
 type SchoolCount = Int where 1 <= it <= 4
 type ClassCount = Int where 0 <= it <= 5
@@ -232,4 +232,19 @@ test "with trips, no plan costs more than going without shipping" (
   district = with_more_students(settled, seed)
   deliveries = make_plan(district, [], 0).deliveries
   expect plan.cost(district, deliveries).total() <= least_without_shipping(district).0
+}
+
+type EightClasses = Int where 0 <= it <= 8
+
+test "with trips, a small district gets the cheapest plan, and moves the fewest copies" (
+  seed: u32,
+  schools: SchoolCount,
+  classes: EightClasses,
+) {
+  set_time_limit(120s)
+  district = with_trip_charges(random_district(seed, schools, classes), seed)
+  answer = make_plan(district, [], 5)
+  moved = answer.deliveries.sum(each => if is_at_home(district, each) { 0 } else { each.copies })
+  expect answer.is_cheapest
+  expect (plan.cost(district, answer.deliveries).total(), moved) == best_score_with_trips(district)
 }
