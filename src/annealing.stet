@@ -18,20 +18,17 @@ pub trait Choices {
 
 // One class takes another edition, or two classes trade theirs. When an edition is scarce, only a
 // trade avoids buying a whole set.
-type Move = change(class: Size, edition: Size) | trade(Size, Size)
+pub type Move = change(class: Size, edition: Size) | trade(Size, Size)
 
 // What picking a move is counted as, in the units of Draft.work.
 pub const work_per_move = 100
 
 // Replaces the choices with the lightest that are found within `budget` work.
 pub fn improve(district: District, edit choices: any Choices, budget: Int) {
-  var open = List<Size>(), open_by_school = List.filled(district.schools.size, List<Size>())
-  for class, wanted in district.classes {
-    if wanted.accepts.size == 1 { continue }
-    open.push(class)
-    open_by_school[wanted.school].push(class)
-  }
-
+  open = List
+    .filled_by(district.classes.size, class => Size(class))
+    .filter(class => district.classes[class].accepts.size > 1)
+  by_school = open_by_school(district)
   if open.is_empty() { return }
 
   var rng = random.new(1), best = choices.all(), best_weight = choices.weight(), spent = 0
@@ -40,15 +37,30 @@ pub fn improve(district: District, edit choices: any Choices, budget: Int) {
   // Nothing is lighter than a plan in which every copy stays where it is.
   while spent < budget and best_weight > 0 {
     spent += work_per_move
-    move = pick_move(district, choices, open, open_by_school, edit rng) else continue
+    move = pick_move(district, choices, open, by_school, edit rng) else continue
     temperature = hottest * (coldest / hottest).pow(F64(spent) / F64(budget))
     work_before = choices.work()
-    try_move(edit choices, move, -temperature * (1.0 - rng.float()).ln())
+    try_move(edit choices, move, draw_tolerance(temperature, edit rng))
     spent += choices.work() - work_before
     if choices.weight() < best_weight { (best, best_weight) = (choices.all(), choices.weight()) }
   }
 
   for class, edition in best { choices.change(class, edition) }
+}
+
+// Each school's classes that have a choice.
+pub fn open_by_school(district: District) -> List<List<Size>> {
+  var by_school = List.filled(district.schools.size, List<Size>())
+  for class, wanted in district.classes {
+    if wanted.accepts.size > 1 { by_school[wanted.school].push(class) }
+  }
+
+  by_school
+}
+
+// How much weight the next move may add.
+pub fn draw_tolerance(temperature: F64, edit rng: random.Rng) -> F64 {
+  -temperature * (1.0 - rng.float()).ln()
 }
 
 // It starts hot enough to buy a few needless books, and ends too cold to send one.
@@ -67,11 +79,11 @@ fn temperatures(district: District) -> (F64, F64) {
 }
 
 // Returns none if the dice name a move that changes nothing, or that a teacher wouldn't accept.
-fn pick_move(
+pub fn pick_move(
   district: District,
   choices: any Choices,
   open: [Size],
-  open_by_school: [List<Size>],
+  by_school: [List<Size>],
   edit rng: random.Rng,
 ) -> Move? {
   classes = district.classes
@@ -83,14 +95,14 @@ fn pick_move(
     return if edition == current { none } else { :change(class, edition) }
   }
 
-  partner = try rng.choice(if kind == 1 { open_by_school[classes[class].school][..] } else { open })
+  partner = try rng.choice(if kind == 1 { by_school[classes[class].school][..] } else { open })
   offered = choices.edition_of(partner)
   is_accepted = classes[class].accepts.has(offered) and classes[partner].accepts.has(current)
   if offered != current and is_accepted { :trade(class, partner) } else { none }
 }
 
 // Makes the move, unless that would add more weight than `tolerance`.
-fn try_move(edit choices: any Choices, move: Move, tolerance: F64) {
+pub fn try_move(edit choices: any Choices, move: Move, tolerance: F64) {
   // Most moves are ruled out here, with no shipments to repair.
   if F64(least_rise(choices, move)) > tolerance { return }
 

@@ -136,6 +136,7 @@ fn Flow.unlink(edit self, giver: Size, taker: Size) {
   Link { weight, copies, .. } = @nodes[giver].links.swap_remove(@position(giver, taker))
   _ = @nodes[taker].links.swap_remove(@position(taker, giver))
   @weight -= copies * weight
+  @work += 40 + @nodes[giver].links.size + @nodes[taker].links.size
   @place(giver, copies)
   @place(taker, copies)
 }
@@ -153,7 +154,7 @@ fn Flow.add_to_link(edit self, node: Size, other: Size, copies: Int) {
   @nodes[node].links[here].copies += copies
   @nodes[other].links[there].copies += copies
   @weight += copies * @nodes[node].links[here].weight
-  @work += 10 + here + there
+  @work += 20 + here + there
 }
 
 fn Flow.add_to_outlet(edit self, node: Size, copies: Int) {
@@ -208,7 +209,7 @@ fn Flow.find_route(edit self, start: Size) -> Size {
       }
     }
 
-    @work += 10 + @nodes[visit.node].links.size
+    @work += 30 + 2 * @nodes[visit.node].links.size
   }
 
   for at in @reached {
@@ -218,7 +219,7 @@ fn Flow.find_route(edit self, start: Size) -> Size {
     node.distance = unreached
   }
 
-  @work += 10 + 10 * @reached.size
+  @work += 20 + 20 * @reached.size
   @reached.clear()
   @queue.clear()
   shortest.node
@@ -238,7 +239,7 @@ fn Flow.settle_near(edit self, node: Size, parent: Size, distance: Int, edit sho
     if @nodes[other].outlet.copies > 0 { shortest = visit } else { @queue.push(visit, is_nearer) }
   }
 
-  @work += 3 * @nodes[node].links.size
+  @work += 5 * @nodes[node].links.size
 }
 
 fn Flow.reach(edit self, node: Size, parent: Size, distance: Int) {

@@ -7,6 +7,7 @@ import ./district { District }
 import ./draft { Draft }
 import ./exhaustive
 import ./plan { Delivery }
+import ./rerouting
 import ./routing { Outline }
 import ./rules
 import ./sketch { Sketch }
@@ -61,8 +62,13 @@ pub fn make_plan(district: District, old_plan: [Delivery], effort: Effort) -> An
       routing.outline_of(old_editions, trips.needed(district, old_plan)),
       routing.outline_of(alone_editions, []),
     ])
+    outline = rerouting.improve(district, outline, district.schools.size * rerouting_per_school)
     if by_copy.is_cheapest {
       searched = cases.improve(drafted, edit outline, exhaustive_budget / 100 * effort)
+    }
+
+    if searched is none {
+      outline = rerouting.improve(district, outline, rerouting_budget(district) / 100 * effort)
     }
 
     deliveries = routing.without_losses(district, outline).deliveries()
@@ -183,11 +189,19 @@ fn starting_editions(district: District, old_plan: [Delivery]) -> List<Size> {
 const exhaustive_budget = 1_000_000_000
 const most_annealing = 60_000_000_000
 const sketching_per_class = 1000 * annealing.work_per_move
+const rerouting_per_school = 1_000_000  // for a quick pass, at any effort
 
 // Each class that has a choice needs its share of the moves, and a move takes longer when there are
 // more schools.
 fn annealing_budget(district: District) -> Int {
   min(open_class_count(district) * (district.schools.size + 50) * 100_000, most_annealing)
+}
+
+// It's tied to the annealing's, so that trips can't multiply a large district's time. A small one
+// gets up to two seconds more.
+fn rerouting_budget(district: District) -> Int {
+  annealing_budget(district)
+    + min((open_class_count(district) + district.schools.size) * 25_000_000, 2_000_000_000)
 }
 
 fn open_class_count(district: District) -> Size { exhaustive.open_classes(district).size }

@@ -3,7 +3,8 @@ import ./district { Class, Edition }
 import ./plan { Source }
 import ./samples {
   cheapest_by_brute_force, deliver, good_plan, least_without_shipping, random_district,
-  random_valid_plan, settled_district, two_schools, with_more_students, with_trip_charges,
+  random_valid_plan, settled_district, two_schools, with_more_students, with_trip_charge,
+  with_trip_charges,
 }
 import ./second_solver { best_score, best_score_with_trips }
 
@@ -247,4 +248,27 @@ test "with trips, a small district gets the cheapest plan, and moves the fewest 
   moved = answer.deliveries.sum(each => if is_at_home(district, each) { 0 } else { each.copies })
   expect answer.is_cheapest
   expect (plan.cost(district, answer.deliveries).total(), moved) == best_score_with_trips(district)
+}
+
+// A trip costs up to the highest price too. Most of the larger districts' schools have no students.
+test "no sum overflows at the highest charges that are allowed" {
+  set_time_limit(120s)
+  (schools, classes) = each((4, 8), (40, 1), (40, 2))
+  sample = with_trip_charge(random_district(each(0..3), schools, classes), each(3, 19))
+  scale = sample.students() + 1
+  markup = min((1 << 60) / scale / scale - 1, 1 << 55) / 19
+  district = with_trip_charge(
+    District {
+      ..sample,
+      editions: sample.editions.map(edition => Edition {
+        ..edition,
+        price: edition.price * markup,
+      }),
+      transfer_prices: times(sample.transfer_prices, markup),
+    },
+    trips.charge(sample, 0, 1) * markup,
+  )
+
+  least = plan.cost(sample, make_plan(sample, [], 1).deliveries).total()
+  expect plan.cost(district, make_plan(district, [], 1).deliveries).total() == least * markup
 }

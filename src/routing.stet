@@ -20,7 +20,7 @@ pub fn outline_of(editions: [Size], listed: [Trip]) -> Outline {
 pub type Routing {
   pub readonly district: read District,
   pub readonly partners: List<List<Size>>,  // by school, the schools that it has a trip with
-  pub readonly trip_count: Int = 0,
+  trip_count: Int = 0,
   editions: List<Size>,  // by class
   flows: List<Flow>,     // by edition
   cent: Int,
@@ -77,6 +77,9 @@ pub fn Routing.toggle_trip(edit self, one: Size, other: Size) {
     for edit flow in @flows { flow.join(one, other) }
   }
 }
+
+// No plan needs more trips than there are students, and with more its weight could overflow.
+pub fn Routing.has_room_for_a_trip(self) -> Bool { @trip_count < @cent - 1 }
 
 pub fn Routing.outline(self) -> Outline {
   var pairs = List<(Size, Size)>()
