@@ -73,6 +73,11 @@ test "if both rates for trips are zero, the report says nothing of them" {
   expect Stdout.out == riverside_report
 }
 
+test "a failure in pricing the trips is exit code 4" {
+  OldModule.price_trips.answer_next(glue.LibraryError { message: "KeyError" })
+  expect run_on(district_file("free_trip.json")) == 4 and Stdout.out == ""
+}
+
 test "a negative charge for a trip is exit code 1" {
   expect run_on(district_file("fifteen_schools.json").replace(`"per_trip": 25`, `"per_trip": -25`))
     == 1

@@ -68,6 +68,10 @@ def with_one_edition(district):
     return district
 
 
+def with_trips(district, per_trip=25, per_trip_mile=1.40):
+    return {**district, "freight": {**district["freight"], "per_trip": per_trip, "per_trip_mile": per_trip_mile}}
+
+
 def tables_of(report):
     """Each section's rows, by its title."""
     tables = {}
@@ -82,7 +86,7 @@ def number(cell):
     return int(re.sub(r"[$,.]", "", cell))
 
 
-def freight_prices(district):
+def freight_prices(district, flat_rate="per_copy", mile_rate="per_copy_mile"):
     """By (sender, receiver). Goes by the chord through the earth, where the old module uses haversines."""
     def point(school):
         latitude, longitude = math.radians(school["latitude"]), math.radians(school["longitude"])
@@ -90,7 +94,7 @@ def freight_prices(district):
 
     def price(here, there):
         miles = 2 * 3958.8 * math.asin(math.dist(here, there) / 2)
-        return round(rates["per_copy"] * 100) + math.ceil(round(rates["per_copy_mile"] * 100) * miles)
+        return round(rates[flat_rate] * 100) + math.ceil(round(rates[mile_rate] * 100) * miles)
 
     rates = district["freight"]
     points = {school["name"]: point(school) for school in district["schools"]}
@@ -101,11 +105,36 @@ def freight_prices(district):
     }
 
 
-def judge_old_plan(classes, usable, freight):
+def trip_charges(district):
+    """By pair of schools, or None if the district doesn't pay for trips."""
+    if district["freight"].get("per_trip") or district["freight"].get("per_trip_mile"):
+        return freight_prices(district, "per_trip", "per_trip_mile")
+
+
+def row_of_costs(shipping, purchases, routes, charges):
+    """A route is a (sender, receiver) that some copy takes."""
+    if charges is None:
+        return [shipping, purchases, shipping + purchases]
+    trips = sum(charges[pair] for pair in {tuple(sorted(route)) for route in routes})
+    return [shipping, trips, purchases, shipping + trips + purchases]
+
+
+def audit_trips(district, rows, carried, savings, charges):
+    """`carried` has the copies on each route, and `savings` their price less their freight."""
+    expected = []
+    for one, other in itertools.combinations((school["name"] for school in district["schools"]), 2):
+        if (one, other) in carried or (other, one) in carried:
+            expected.append([one, other, carried[one, other], carried[other, one], charges[one, other]])
+            saving = savings[one, other] + savings[other, one]
+            assert charges[one, other] <= saving, f"the trip from {one} to {other} costs more than its books"
+    assert [row[:2] + [number(cell) for cell in row[2:]] for row in rows] == expected
+
+
+def judge_old_plan(classes, usable, freight, charges):
     """Returns the old plan's row of costs, and the sentences that should say what's wrong with it."""
     needs = [(school, class_["students"], class_["accepts"]) for school, class_ in classes]
     shipping = purchases = 0
-    given, sets = Counter(), [Counter() for _ in classes]
+    given, sets, routes = Counter(), [Counter() for _ in classes], set()
     for position, edition, sender, copies in fill_shortages(needs, usable, freight):
         sets[position][edition] += copies
         if sender is None:
@@ -113,6 +142,7 @@ def judge_old_plan(classes, usable, freight):
         else:
             shipping += copies * freight[sender, classes[position][0]]
             given[sender, edition] += copies
+            routes.add((sender, classes[position][0]))
 
     faults = {f"{school} gives more copies of {edition} than it has." for school, edition in given - usable}
     for (school, class_), copies in zip(classes, sets):
@@ -123,7 +153,7 @@ def judge_old_plan(classes, usable, freight):
             faults.add(f"{name} gets a mix of editions.")
         if set(copies) - set(class_["accepts"]):
             faults.add(f"{name} gets an edition that it doesn't accept.")
-    return [shipping, purchases, shipping + purchases], faults
+    return row_of_costs(shipping, purchases, routes, charges), faults
 
 
 def least_purchases(classes, usable):
@@ -188,12 +218,12 @@ def audit_verdict(report, new_cost, old_cost, faults):
 
 def audit(district, report):
     """Carries out the printed plan. Returns its cost, the old plan's, and whether the old one is valid."""
-    tables, freight = tables_of(report), freight_prices(district)
+    tables, freight, charges = tables_of(report), freight_prices(district), trip_charges(district)
     owned, usable, unusable, sent, received, bought, in_classes = (Counter() for _ in range(7))
     for school in district["schools"]:
         for stack in school["books"]:
             owned[school["name"], stack["edition"]] += stack["copies"]
-            if stack["condition"] == "damaged":
+            if stack.get("condition") == "damaged":
                 unusable[school["name"], stack["edition"]] += stack["copies"]
             else:
                 usable[school["name"], stack["edition"]] += stack["copies"]
@@ -205,6 +235,7 @@ def audit(district, report):
         in_classes[school, row[2]] += class_["students"]
 
     shipping = purchases = 0
+    carried, savings = Counter(), Counter()
     for school in district["schools"]:
         sender = school["name"]
         for receiver, edition, copies, each, cost in tables.get(f"Packing list for {sender}", []):
@@ -213,21 +244,29 @@ def audit(district, report):
             sent[sender, edition] += number(copies)
             received[receiver, edition] += number(copies)
             shipping += number(cost)
+            carried[sender, receiver] += number(copies)
+            savings[sender, receiver] += number(copies) * EDITIONS[edition] - number(cost)
+
+    assert ("Trips" in tables) == (charges is not None)
+    if charges:
+        audit_trips(district, tables["Trips"], carried, savings, charges)
 
     for receiver, edition, copies, each, cost in tables["Purchases"]:
         assert number(each) == EDITIONS[edition] and number(cost) == number(copies) * number(each)
         bought[receiver, edition] += number(copies)
         purchases += number(cost)
 
-    # Keeping classes whole can take up to one more class's set of each edition.
+    # Keeping classes whole can take up to one more class's set of each edition. Where trips are
+    # charged, any number of books may be bought to save one.
     largest_class = max((class_["students"] for _, class_ in classes), default=0)
     needless = purchases - least_purchases(classes, usable)
-    assert 0 <= needless <= largest_class * sum(EDITIONS.values()), f"{needless} cents go on needless books"
+    assert 0 <= needless, "the plan buys fewer books than it can"
+    assert charges or needless <= largest_class * sum(EDITIONS.values()), f"{needless} cents go on needless books"
 
     accounts = {}
     for shelf in ((school["name"], edition) for school in district["schools"] for edition in EDITIONS):
         assert sent[shelf] <= usable[shelf], f"{shelf} sends books that it doesn't have"
-        assert not (sent[shelf] and received[shelf]), f"{shelf} both sends and receives"
+        assert charges or not (sent[shelf] and received[shelf]), f"{shelf} both sends and receives"
         came = [owned[shelf], received[shelf], bought[shelf]]
         went = [sent[shelf], in_classes[shelf], unusable[shelf]]
         assert sum(came) >= sum(went), f"{shelf} is short"
@@ -239,12 +278,12 @@ def audit(district, report):
     assert [number(cell) for cell in totals[1:]] == [sum(column) for column in zip(*accounts.values())]
 
     new, old = ([number(cell) for cell in row[1:]] for row in tables["Costs"])
-    assert new == [shipping, purchases, shipping + purchases]
-    audit_against_no_shipping(district["schools"], usable, new[2], sent.total() + bought.total())
-    old_costs, faults = judge_old_plan(classes, usable, freight)
+    assert new == row_of_costs(shipping, purchases, carried, charges)
+    audit_against_no_shipping(district["schools"], usable, new[-1], sent.total() + bought.total())
+    old_costs, faults = judge_old_plan(classes, usable, freight, charges)
     assert old == old_costs, f"the old plan costs {old_costs}, and not {old}"
-    audit_verdict(report, new[2], old_costs[2], faults)
-    return new[2], old_costs[2], not faults
+    audit_verdict(report, new[-1], old_costs[-1], faults)
+    return new[-1], old_costs[-1], not faults
 
 
 def run(district, *options):
