@@ -6,6 +6,7 @@ import ./district { District }
 import ./draft { Draft }
 import ./exhaustive
 import ./routing { Outline }
+import ./rules
 import ./supply
 import ./trips { Trip }
 
@@ -16,8 +17,26 @@ const most_schools = 100
 // its remaining trips cost nothing.
 pub type Cases = whole | split(from: Size, to: Size, unmade: Cases, paid: Cases)
 
+// A case is the same as its district, but for the freight and the charge between two schools.
+pub spec fn differ_only_between(district: District, case: District, from: Int, to: Int) -> Bool {
+  case.schools == district.schools
+    and case.editions == district.editions
+    and case.classes == district.classes
+    and case.usable == district.usable
+    and every one in 0..district.schools.size {
+      every other in 0..district.schools.size {
+        if not ((one == from and other == to) or (one == to and other == from)) {
+          case.transfer_prices[one][other] == district.transfer_prices[one][other]
+            and rules.trip_charge(case, one, other) == rules.trip_charge(district, one, other)
+        }
+      }
+    }
+}
+
 // Sending a copy between the two schools costs more than buying it, so no good plan does.
 pub fn without_trip(district: District, from: Size, to: Size) -> District {
+  claim differ_only_between(district, result, from, to)
+
   var transfer_prices = district.transfer_prices, too_high: Size = 0
   for edition in district.editions { too_high = max(too_high, edition.price + 1) }
   transfer_prices[from][to] = too_high
@@ -26,6 +45,10 @@ pub fn without_trip(district: District, from: Size, to: Size) -> District {
 }
 
 pub fn with_free_trip(district: District, from: Size, to: Size) -> District {
+  claim differ_only_between(district, result, from, to)
+  claim result.transfer_prices == district.transfer_prices
+  claim rules.trip_charge(result, from, to) == 0
+
   var charges = district.trip_charges else return district
   charges[from][to] = 0
   District { ..district, trip_charges: charges }

@@ -1,6 +1,8 @@
 // Confirms that no valid plan costs less than a given amount, before the report says so. It goes
 // through the choices of editions again, but only dismisses one by a floor that's proved. The draft
 // just suggests the rents, so a mistake there can't get a dearer plan confirmed.
+part proofs/cheapest
+
 import ./cases { Cases }
 import ./district { District }
 import ./draft { Draft }
@@ -20,13 +22,23 @@ pub fn confirm_cases(district: District, suggested: Cases, cost: Int) -> Bool {
     cost,
   )
 
-  from < to
-    and confirm_cases(cases.without_trip(district, from, to), unmade, cost)
-    and confirm_cases(
-      cases.with_free_trip(district, from, to),
-      paid,
-      cost - trips.charge(district, from, to),
-    )
+  if not (from < to < district.schools.size) { return false }
+  unmade_case = cases.without_trip(district, from, to)
+  paid_case = cases.with_free_trip(district, from, to)
+  prove every plan: List<Delivery> {
+    if rules.is_valid(district, plan) {
+      rules.is_valid(unmade_case, plan)
+        and rules.is_valid(paid_case, plan)
+        and (rules.cost(district, plan) == rules.cost(unmade_case, plan)
+          or rules.cost(district, plan)
+            == rules.cost(paid_case, plan) + rules.trip_charge(district, from, to))
+    }
+  } by {
+    both_cases_cover(district, unmade_case, paid_case, from, to, plan)
+  }
+
+  confirm_cases(unmade_case, unmade, cost)
+    and confirm_cases(paid_case, paid, cost - trips.charge(district, from, to))
 }
 
 // Confirms it even if trips cost nothing. The draft has to be complete.

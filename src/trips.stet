@@ -58,8 +58,17 @@ pub fn needed(district: District, plan: [Delivery]) -> List<Trip> {
 
   var trips = List<Trip>()
   for from in 0..district.schools.size {
+    invariant trips.sum(trip => trip.charge)
+      == range_list(0, from).sum(done => rules.cost_of_trips_from(district, plan, done))
+
     loads = loads_from(district, plan, from)
+    spec before = trips.sum(trip => trip.charge)
     for to in from + 1..district.schools.size {
+      invariant trips.sum(trip => trip.charge)
+        == before
+          + range_list(from + 1, to).sum(done => rules.charge_paid(district, plan, from, done))
+
+      prove (loads[to].out + loads[to].back > 0) == rules.needs_trip(district, plan, from, to)
       if loads[to].out + loads[to].back > 0 {
         trips.push(Trip { from, to, charge: charge(district, from, to), load: loads[to] })
       }
