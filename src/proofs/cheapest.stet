@@ -24,7 +24,6 @@ proof fn both_cases_cover(
   }
 
   if rules.needs_trip(district, plan, from, to) {
-    same_cost_by_copy(district, paid, plan)
     trips_differ_by_one(district, paid, from, to, plan, district.schools.size)
   } else {
     same_cost_by_copy(district, unmade, plan)
