@@ -56,23 +56,12 @@ pub fn make_plan(district: District, old_plan: [Delivery], effort: Effort) -> An
   by_copy = plan_by_copy(edit drafted, effort)
   var answer = by_copy, searched: Cases? = none
   if district.trip_charges is not none {
-    // The plan only gets lighter from here, which is why it can't cost more than any of these.
-    var outline = lightest_of(district, [
+    starts = [
       routing.outline_of(drafted.all(), trips.needed(district, by_copy.deliveries)),
       routing.outline_of(old_editions, trips.needed(district, old_plan)),
       routing.outline_of(alone_editions, []),
-    ])
-    outline = rerouting.improve(district, outline, district.schools.size * rerouting_per_school)
-    if by_copy.is_cheapest {
-      searched = cases.improve(drafted, edit outline, exhaustive_budget / 100 * effort)
-    }
-
-    if searched is none {
-      outline = rerouting.improve(district, outline, rerouting_budget(district) / 100 * effort)
-    }
-
-    deliveries = routing.without_losses(district, outline).deliveries()
-    answer = Answer { deliveries, is_cheapest: searched is not none }
+    ]
+    (answer, searched) = plan_with_trips(drafted, by_copy.is_cheapest, starts, effort)
   }
 
   if not plan.fits(district, answer.deliveries)
@@ -130,6 +119,31 @@ pub fn make_plan(district: District, old_plan: [Delivery], effort: Effort) -> An
 fn plan_by_copy(edit draft: Draft, effort: Effort) -> Answer {
   is_cheapest = exhaustive.improve(edit draft, exhaustive_budget / 100 * effort)
   Answer { deliveries: draft.deliveries(), is_cheapest }
+}
+
+// It's no worse than any of the `starts`, which is why the plan can't cost more than theirs do.
+// Also returns the cases that show it to be the cheapest, if the search finished. That takes a
+// draft that's known to be the lightest.
+fn plan_with_trips(
+  drafted: Draft,
+  is_lightest: Bool,
+  starts: [Outline],
+  effort: Effort,
+) -> (Answer, Cases?) {
+  district = drafted.district
+  quick_budget = district.schools.size * rerouting_per_school
+  var outline = rerouting.improve(district, lightest_of(district, starts), quick_budget)
+  var searched: Cases? = none
+  if is_lightest {
+    searched = cases.improve(drafted, edit outline, exhaustive_budget / 100 * effort)
+  }
+
+  if searched is none {
+    outline = rerouting.improve(district, outline, rerouting_budget(district) / 100 * effort)
+  }
+
+  deliveries = routing.without_losses(district, outline).deliveries()
+  (Answer { deliveries, is_cheapest: searched is not none }, searched)
 }
 
 fn lightest_of(district: District, outlines: [Outline]) -> Outline {
