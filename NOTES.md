@@ -1,7 +1,7 @@
 # Notes
 
 ## Open questions
-None.
+- Does "at most 4 schools, 8 classes and three editions" mean 8 classes in all? It's taken that way, since the ticket says "8 classes each" where it means each. Four schools with 8 classes each get a good plan, but it's often not confirmed as the cheapest.
 
 ## Rules that must always hold
 1. Every class gets a copy for each of its students.
@@ -25,7 +25,7 @@ Every cost in these rules includes the plan's trips. Rules 7 and 8 hold at every
 - A trip joins two schools, and carries every parcel between them, of all editions and in both directions. Its charge is `per_trip`, plus `per_trip_mile` for each mile one way, rounded up to a cent. Freight by the copy is paid as well, and purchases need no trip.
 - The old plan moves the same books whatever trips cost, and its trips are charged in the same way.
 - If either rate for trips is above zero, the report lists every trip, even one whose charge is $0.00. If both are zero, it says nothing of trips.
-- With trip charges, a district of at most 4 schools, 8 classes and three editions gets the cheapest plan at the usual effort, and is told so. One of 1,000 schools with 8 classes each and three editions takes at most about three times as long as without them.
+- With trip charges, a district of at most 4 schools, 8 classes in all and three editions gets the cheapest plan at the usual effort, and is told so. One of 1,000 schools with 8 classes each and three editions takes at most about three times as long as without them.
 - A good plan is enough where the best can't be confirmed, so long as it keeps the rules above. The file doesn't name each class's present edition, so if several choices of editions need no shipping, the plan may have any of them.
 - An edition that a class's `accepts` names twice counts once.
 - A class gets exactly one copy for each student, with no spare and no teacher's copy. Add to `students` for those.
