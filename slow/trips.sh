@@ -1,6 +1,6 @@
 #!/bin/sh
 # Audits a district of 1,000 schools with trip charges, and checks that it takes under three times
-# as long as without them. That takes about 5 minutes. Run `stet build` first.
+# as long as without them. That takes 5 to 10 minutes. Run `stet build` first.
 set -eu
 
 project=$(cd "$(dirname "$0")/.." && pwd)
