@@ -4,7 +4,14 @@ import ./inventory { Dollars, Inventory, Mistake, Students }
 import ./old_module { OldModule, WrongAnswer }
 
 pub data Edition { name: Text, price: Size }
-pub data Class { name: Text, school: Size, students: Students, accepts: List<Size> }
+
+pub data Class {
+  name: Text,
+  school: Size,
+  students: Students,
+  accepts: List<Size>,
+  teacher: Text? = none,
+}
 
 pub data District {
   schools: List<Text>,
@@ -71,6 +78,7 @@ spec fn are_classes_of(classes: [Class], listed: Inventory, count: Int) -> Bool 
 spec fn is_same_class(class: Class, as_listed: inventory.Class, listed: Inventory) -> Bool {
   class.name == as_listed.name
     and class.students == as_listed.students
+    and class.teacher == as_listed.teacher
     and every at, edition in listed.editions {
       class.accepts.has(at) == as_listed.accepts.has(edition.name)
     }
@@ -171,7 +179,7 @@ fn numbered(class: inventory.Class, school: Size, listed: Inventory) -> Class {
     accepts.push_unique(edition)
   }
 
-  Class { name: class.name, school, students: class.students, accepts }
+  Class { name: class.name, school, students: class.students, accepts, teacher: class.teacher }
 }
 
 pub fn District.students(self) -> Int { @classes.sum(class => class.students) }

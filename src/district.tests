@@ -38,6 +38,12 @@ test "classes and editions are numbered in the file's order" {
   expect district.classes[2] == Class { name: "Fong", school: 1, students: 30, accepts: [2, 0] }
 }
 
+test "a class keeps its teacher's name, exactly as it's written" {
+  source = riverside.replace(`"Fong"`, `"Fong", "teacher": " ms. Fong"`)
+  classes = survey(inventory.read(source)).classes
+  expect classes[2].teacher == " ms. Fong" and classes[1].teacher is none
+}
+
 test "a count of more books than a school owns is refused" {
   OldModule.count_usable.answer_next([[35, 22, 0], [20, 18, 9], [6, 14, 19]])
   expect survey(inventory.read(riverside)) fails WrongAnswer { .. }

@@ -24,7 +24,7 @@ pub data Freight {
 }
 
 pub data Stack { edition: Text, condition: Condition = :good, copies: Copies }
-pub data Class { name: Name, students: Students, accepts: Accepted }
+pub data Class { name: Name, students: Students, accepts: Accepted, teacher: Name? = none }
 
 pub data School {
   name: Name,

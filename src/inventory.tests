@@ -55,3 +55,9 @@ test "a trip's rates are zero if they're left out, and are checked like other pr
   wrong = each("-25", "0.001", "1000000000.01", "null", "true")
   expect mistake_after("0.12", "0.12, \"{rate}\": {wrong}").contains("\"freight.{rate}\"")
 }
+
+test "a class may name a teacher, but not a blank one" {
+  expect mistake_after(`"Hill"`, `"Hill", "teacher": ` + each(`"Evans"`, "null")) == "nothing"
+  expect mistake_after(`"Hill"`, `"Hill", "teacher": ` + each(`""`, `" "`))
+    == `"schools[2].classes[0].teacher": can't be blank`
+}
