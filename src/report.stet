@@ -7,6 +7,7 @@ import ./plan { Delivery, Fault }
 import ./planner { Answer }
 import ./rules
 import ./sections { PackingList, Row, Sections }
+import ./teachers
 
 const most_faults_shown = 10
 
@@ -37,17 +38,26 @@ pub fn text(district: District, answer: Answer, old_plan: [Delivery]) -> Text {
   // Nobody is told to look for a plan that's cheaper than free.
   proved require answer.is_cheapest or rules.cost(district, answer.deliveries) > 0
 
-  // The report has the rows of that plan and of no other, and then the verdicts on the two plans.
+  // The report has the rows of that plan and of no other, then the verdicts on the two plans, and
+  // then the teachers whom that plan gives more than one edition.
   claim any lay_out(shown) returned tables {
-    sections.shows(shown, district, answer.deliveries, old_plan)
-      and result
-        == tables + "\n" + new_verdict(answer) + old_verdict(district, answer.deliveries, old_plan)
+    any teacher_lines(_, named) returned lines {
+      sections.shows(shown, district, answer.deliveries, old_plan)
+        and teachers.are_split_by(named, district, answer.deliveries)
+        and result
+          == tables
+            + "\n"
+            + new_verdict(answer)
+            + old_verdict(district, answer.deliveries, old_plan)
+            + lines
+    }
   }
 
   lay_out(Sections(district, answer.deliveries, old_plan))
     + "\n"
     + new_verdict(answer)
     + old_verdict(district, answer.deliveries, old_plan)
+    + teacher_lines(district, teachers.split_by(district, answer.deliveries))
 }
 
 fn lay_out(shown: Sections) -> Text {
@@ -130,6 +140,18 @@ fn describe(district: District, fault: Fault) -> Text {
 
 fn class_name(district: District, class: Size) -> Text {
   "{district.classes[class].name} at {district.schools[district.classes[class].school]}"
+}
+
+fn teacher_lines(district: District, first_classes: [Size]) -> Text {
+  var lines = ""
+  for at in first_classes {
+    class = district.classes[at]
+    name = class.teacher else panic("a teacher's first class has a teacher")
+    line = "{name} at {district.schools[class.school]} has more than one edition."
+    lines.add("{printf.replace_control_chars(line)}\n")
+  }
+
+  lines
 }
 
 fn dollars(cents: Int) -> Text { "${Dollars.units(cents).text().with_commas()}" }

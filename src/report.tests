@@ -1,4 +1,6 @@
-import ./samples { deliver, good_plan, random_district, two_schools, with_trip_charge }
+import ./samples {
+  buying, deliver, good_plan, one_each, random_district, two_schools, with_trip_charge,
+}
 
 fn beside(old_plan: [Delivery]) -> Text {
   text(two_schools(), Answer { deliveries: good_plan(), is_cheapest: false }, old_plan)
@@ -64,4 +66,13 @@ test "where trips are charged, they're listed, and counted in both costs and in 
       Old      $0.00   $0.00    $720.00  $720.00
     """
   expect shown.contains(listed) and shown.contains(costs) and shown.ends_with("saves $600.00.\n")
+}
+
+test "the report ends with every teacher who has more than one edition" {
+  district = one_each(List.filled_by(24, at => (Size(1), "T\n{at / 2}")))
+  deliveries = buying(List.filled_by(24, at => Size(at % 2)))
+  shown = text(district, Answer { deliveries, is_cheapest: false }, [])
+  names = List.filled_by(12, at => printf.replace_control_chars("T\n{at}"))
+  lines = names.map(name => "{name} at South has more than one edition.\n")
+  expect shown.ends_with("  And 14 more.\n" + lines.join("")) and not shown.contains("T\n")
 }

@@ -303,3 +303,28 @@ pub spec fn sends_and_buys_nothing(district: District, plan: [Delivery]) -> Bool
     district.classes.get(delivery.class) is some(class) and delivery.source == :school(class.school)
   }
 }
+
+// A class with no teacher doesn't have the same one as any class, even itself.
+pub spec fn have_same_teacher(district: District, one: Int, other: Int) -> Bool {
+  district.classes.get(one) is some(first)
+    and district.classes.get(other) is some(second)
+    and first.teacher is not none
+    and first.teacher == second.teacher
+    and first.school == second.school
+}
+
+pub spec fn is_first_class(district: District, class: Int) -> Bool {
+  have_same_teacher(district, class, class)
+    and every earlier in 0..class { not have_same_teacher(district, earlier, class) }
+}
+
+// The teacher of this class gets more than one edition.
+pub spec fn is_split(district: District, plan: [Delivery], class: Int) -> Bool {
+  any one in plan {
+    any other in plan {
+      have_same_teacher(district, class, one.class)
+        and have_same_teacher(district, class, other.class)
+        and one.edition != other.edition
+    }
+  }
+}

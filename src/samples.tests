@@ -82,6 +82,37 @@ pub fn with_trip_charges(district: District, seed: u32) -> District {
   District { ..district, trip_charges: charges }
 }
 
+// Each school has up to three teachers, whose names the other schools use too. Some classes have
+// none.
+pub fn with_teachers(district: District, seed: u32) -> District {
+  var rng = random.stream(seed, 2), classes = district.classes
+  count = 1 + rng.below(3)
+  for edit class in classes {
+    if rng.below(6) > 0 { class.teacher = "teacher {rng.below(count)}" }
+  }
+
+  District { ..district, classes }
+}
+
+// `two_schools`, with a class for each school and teacher. It has one student, and accepts
+// anything.
+pub fn one_each(teachers: List<(Size, Text?)>) -> District {
+  classes = List.filled_by(teachers.size, at => Class {
+    name: "class {at}",
+    school: teachers[at].0,
+    students: 1,
+    accepts: [0, 1],
+    teacher: teachers[at].1,
+  })
+
+  District { ..two_schools(), classes }
+}
+
+// A plan for `one_each`.
+pub fn buying(editions: List<Size>) -> List<Delivery> {
+  List.filled_by(editions.size, class => deliver(class, editions[class], :bought, 1))
+}
+
 // A valid plan that's made without the search: each class has a random edition, which it takes from
 // the schools in a random order, and it buys the rest.
 pub fn random_valid_plan(district: District, seed: u32) -> List<Delivery> {
