@@ -10,6 +10,7 @@ import ./inventory
 import ./old_module { OldModule }
 import ./planner
 import ./report
+import ./search { Effort }
 
 // report.text only takes a plan that keeps the rules, and nothing else is written out as one.
 claim before io.write_stdout(output) {
@@ -41,7 +42,7 @@ claim before report.text(reported, _, compared) {
 // Plans how to move and buy textbooks so that each class has a single edition.
 data Options {
   file: cli.File,
-  effort: planner.Effort = 100,  // how long to search, as a percentage of the usual
+  effort: Effort = 100,  // how long to search, as a percentage of the usual
 }
 
 Options is cli.Cli { file as "DISTRICT", effort as "--effort PERCENT" }
@@ -55,7 +56,7 @@ table Trouble  | exit_code: u8 {
 
 type Failure { trouble: Trouble, message: Text }
 
-fn report_on(source: [u8], effort: planner.Effort) -> Text {
+fn report_on(source: [u8], effort: Effort) -> Text {
   listed = inventory.read(source)
   surveyed = district.survey(listed)
   old_plan = old_module.old_plan(listed, surveyed)

@@ -32,7 +32,7 @@ fn district_file(name: Str) -> List<u8> {
 }
 
 // Each of these districts has just one best plan, so the whole report is compared.
-fn expect_report(name: Str, effort: planner.Effort) {
+fn expect_report(name: Str, effort: Effort) {
   expect report_on(district_file("{name}.json"), effort) == district_file("{name}.txt").utf8_lossy()
 }
 

@@ -1,0 +1,158 @@
+// Searches for the cheapest plan. Nothing is proved about the plan, so the planner checks it.
+import ./annealing
+import ./cases { Cases }
+import ./cheapest
+import ./district { District }
+import ./draft { Draft }
+import ./exhaustive
+import ./plan { Delivery }
+import ./rerouting
+import ./routing { Outline }
+import ./rules
+import ./sketch { Sketch }
+import ./trips
+
+// How long to search for, as a percentage of the usual.
+pub type Effort = Int where 0 <= it <= 1_000_000
+
+pub data Found {
+  deliveries: List<Delivery>,
+  by_copy: List<Delivery>,  // the plan that's made without trip charges
+  least_cost: Int? = none,  // if it's confirmed that no plan costs less
+}
+
+// Gives each class the accepted edition that the old plan gives it most of.
+pub fn start_from(district: District, old_plan: [Delivery]) -> Outline {
+  var copies = List.filled(district.classes.size, List.filled(district.editions.size, 0))
+  for delivery in old_plan { copies[delivery.class][delivery.edition] += delivery.copies }
+  editions = List.filled_by(district.classes.size, class => {
+    district.classes[class].accepts.max_by(edition => copies[class][edition])
+      else panic("a class accepts at least one edition")
+  })
+
+  if district.trip_charges is none { return routing.outline_of(editions, []) }
+  routing.outline_of(editions, trips.needed(district, old_plan))
+}
+
+// The plan is no worse than `start`, or than `alone_editions` without shipping.
+pub fn run(district: District, start: Outline, alone_editions: [Size], effort: Effort) -> Found {
+  claim if result.least_cost is some(least) { rules.no_plan_costs_less(district, least) }
+  claim if district.trip_charges is none { result.deliveries == result.by_copy }
+
+  // A draft knows nothing of trips.
+  var drafted = best_draft(district, start.editions, alone_editions, effort)
+  var is_finished = exhaustive.improve(edit drafted, exhaustive_budget / 100 * effort)
+  by_copy = drafted.deliveries()
+  var deliveries = by_copy, searched: Cases? = none
+  if district.trip_charges is not none {
+    starts = [
+      routing.outline_of(drafted.all(), trips.needed(district, by_copy)),
+      start,
+      routing.outline_of(alone_editions, []),
+    ]
+    (deliveries, searched) = plan_with_trips(drafted, is_finished, starts, effort)
+    is_finished = searched is not none
+  }
+
+  if not is_finished { return Found { deliveries, by_copy } }
+
+  cost = plan.cost(district, deliveries).total()
+  is_confirmed = cost == 0 or match searched {
+    some(suggested) => cheapest.confirm_cases(district, suggested, cost)
+    none => cheapest.confirm(district, drafted, cost)
+  }
+
+  if not is_confirmed {
+    panic("the search's plan couldn't be confirmed as the cheapest")
+  }
+
+  Found { deliveries, by_copy, least_cost: cost }
+}
+
+// It's no worse than any of the `starts`, which is why the plan can't cost more than theirs do.
+// Also returns the cases that show it to be the cheapest, if the search finished. That takes a
+// draft that's known to be the lightest.
+fn plan_with_trips(
+  drafted: Draft,
+  is_lightest: Bool,
+  starts: [Outline],
+  effort: Effort,
+) -> (List<Delivery>, Cases?) {
+  district = drafted.district
+  quick_budget = district.schools.size * rerouting_per_school
+  var outline = rerouting.improve(district, lightest_of(district, starts), quick_budget)
+  var searched: Cases? = none
+  if is_lightest {
+    searched = cases.improve(drafted, edit outline, exhaustive_budget / 100 * effort)
+  }
+
+  if searched is none {
+    outline = rerouting.improve(district, outline, rerouting_budget(district) / 100 * effort)
+  }
+
+  (routing.without_losses(district, outline).deliveries(), searched)
+}
+
+fn lightest_of(district: District, outlines: [Outline]) -> Outline {
+  routings = outlines.map(outline => routing.without_losses(district, outline))
+  (routings.min_by(each => each.weight()) else panic("there's an outline")).outline()
+}
+
+// It's no worse than the editions that the schools would choose alone, with the cheapest shipments
+// for them, which is why the plan can't cost more than going without shipping. The annealing
+// doesn't start from those, since it starts too hot to keep an exact fit.
+fn best_draft(
+  district: District,
+  old_editions: [Size],
+  alone_editions: [Size],
+  effort: Effort,
+) -> Draft {
+  least_alone_weight = Sketch(district, alone_editions).weight()
+  if least_alone_weight == 0 { return draft.of(district, alone_editions) }
+
+  var annealed = first_draft(district, old_editions)
+  annealing.improve(district, edit annealed, annealing_budget(district) / 100 * effort)
+  if annealed.weight() <= least_alone_weight { return annealed }
+
+  // Solving a large draft afresh is far quicker than changing most of its editions.
+  settled = draft.of(district, alone_editions)
+  if settled.weight() < annealed.weight() { settled } else { annealed }
+}
+
+// It's no worse than the old plan's editions with the cheapest shipments for them, which is why the
+// search can't end up costing more than a valid old plan.
+//
+// In a large district, a draft changes too slowly for the search to match the editions to the
+// stock. So a sketch does that first, and gets the same number of moves at any effort.
+fn first_draft(district: District, old_editions: [Size]) -> Draft {
+  var rough = Sketch(district, old_editions)
+  least_old_weight = rough.weight()
+  annealing.improve(district, edit rough, open_class_count(district) * sketching_per_class)
+  sketched = draft.of(district, rough.all())
+
+  // A large draft takes many seconds to solve, and never weighs less than its sketch.
+  if rough.all() == old_editions or sketched.weight() <= least_old_weight { return sketched }
+  kept = draft.of(district, old_editions)
+  if sketched.weight() < kept.weight() { sketched } else { kept }
+}
+
+// Budgets are in the units of Draft.work, of which a processor does about a billion a second.
+const exhaustive_budget = 1_000_000_000
+const most_annealing = 60_000_000_000
+const sketching_per_class = 1000 * annealing.work_per_move
+const rerouting_per_school = 1_000_000  // for a quick pass, at any effort
+
+// Each class that has a choice needs its share of the moves, and a move takes longer when there are
+// more schools.
+fn annealing_budget(district: District) -> Int {
+  min(open_class_count(district) * (district.schools.size + 50) * 100_000, most_annealing)
+}
+
+// It's tied to the annealing's, so that trips can't multiply a large district's time. A small one
+// gets up to two seconds more.
+fn rerouting_budget(district: District) -> Int {
+  annealing_budget(district)
+    + min((open_class_count(district) + district.schools.size) * 25_000_000, 2_000_000_000)
+}
+
+fn open_class_count(district: District) -> Size { exhaustive.open_classes(district).size }
