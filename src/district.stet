@@ -1,7 +1,10 @@
 // The facts that a plan is made from and judged by. Schools, editions and classes are known by
 // their positions in the district's lists, and money is in cents.
-import ./inventory { Dollars, Inventory, Mistake, Students }
+import ./inventory { Dollars, Inventory, Mistake }
 import ./old_module { OldModule, WrongAnswer }
+
+// A bundle of classes can be larger than any in a file, but `survey` refuses a larger district.
+pub type Students = Int where 1 <= it <= 1 << 30
 
 pub data Edition { name: Text, price: Size }
 

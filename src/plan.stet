@@ -4,7 +4,7 @@ import ./rules
 import ./trips
 
 pub type Source = school(Size) | bought
-pub type Batch = Int where 1 <= it <= 1_000_000_000
+pub type Batch = Int where 1 <= it <= 1 << 30  // as for district.Students
 
 // If the source is the class's own school, the copies don't travel.
 pub data Delivery { class: Size, edition: Size, source: Source, copies: Batch }

@@ -13,6 +13,32 @@ fn first_class(district: District, at: Size) -> Size {
   ) else panic("the class itself is found")
 }
 
+// For each class, the one whose edition it should share. That's its teacher's first class, or else
+// itself if that teacher's classes accept no edition in common.
+pub fn leaders(district: District) -> List<Size> {
+  firsts = List.filled_by(district.classes.size, class => first_class(district, class))
+  var common = district.classes.map(class => copy class.accepts)
+  for at, class in district.classes {
+    common[firsts[at]].retain(edition => class.accepts.has(edition))
+  }
+
+  List.filled_by(firsts.size, at => if common[firsts[at]].is_empty() {
+    Size(at)
+  } else {
+    firsts[at]
+  })
+}
+
+// A teacher is *joinable* if they have two or more classes, and those accept an edition in common.
+pub fn joinable(leaders: [Size]) -> List<Size> {
+  var is_followed = List.filled(leaders.size, false)
+  for class, leader in leaders {
+    if leader != class { is_followed[leader] = true }
+  }
+
+  marked(is_followed)
+}
+
 // These are the teachers who get more than one edition, each once and in order, and no others.
 pub spec fn are_split_by(teachers: [Size], district: District, plan: [Delivery]) -> Bool {
   every later in 0..teachers.size {

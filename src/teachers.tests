@@ -1,3 +1,4 @@
+import ./district { Edition }
 import ./samples { buying, one_each, random_district, random_valid_plan, with_teachers }
 
 test "teachers with more than one edition are listed by their first classes" {
@@ -29,4 +30,17 @@ test "it agrees with a map of each teacher's editions" (seed: u32) {
   })
 
   expect named == editions.keys().filter(teacher => (editions.get(teacher)?.size else 0) > 1)
+}
+
+test "a teacher's classes follow the first, if there's an edition that all of them accept" {
+  sample =
+    one_each([(0, "Ortiz"), (0, "Diaz"), (0, "Ortiz"), (0, "Ortiz"), (0, "Diaz"), (1, "Diaz")])
+  var classes = sample.classes
+  classes[2].accepts = [1, 2]
+  classes[3].accepts = [2, 0]
+  classes[4].accepts = [1]
+  stock = List.filled(2, List.filled(3, Size(0)))
+  editions = sample.editions + [Edition { name: "newest", price: 9900 }]
+  district = District { ..sample, editions, classes, owned: stock, usable: stock }
+  expect leaders(district) == [0, 1, 2, 3, 1, 5] and joinable(leaders(district)) == [1]
 }

@@ -1,0 +1,61 @@
+// Merges classes that are to share an edition into one large class, called a *bundle*. A search of
+// the merged district then keeps them together, without knowing of teachers.
+import ./district { Class, District }
+import ./draft
+import ./plan { Delivery, Source }
+
+pub type Merger {
+  original: read District,
+  pub readonly merged: District,
+  bundle_of: List<Size>,  // by class
+}
+
+// Each class joins its *leader*, which is itself or an earlier class at its school. Those with one
+// leader have to accept an edition in common.
+pub fn Merger.new(district: District, leaders: [Size]) -> Merger {
+  from district
+  require leaders.all(leader => leaders.get(leader) == leader)
+
+  var classes = List<Class>(), bundle_of = List<Size>()
+  for at, class in district.classes {
+    if leaders[at] == at {
+      bundle_of.push(classes.size)
+      classes.push(class)
+    } else {
+      bundle_of.push(bundle_of[leaders[at]])
+      edit bundle = classes[bundle_of[at]]
+      bundle.students += class.students
+      bundle.accepts.retain(edition => class.accepts.has(edition))
+    }
+  }
+
+  Merger { original: district, merged: District { ..district, classes }, bundle_of }
+}
+
+// Gives each bundle the edition of one of its classes, if it accepts any of them.
+pub fn Merger.by_bundle(self, editions: [Size]) -> List<Size> {
+  var chosen = @merged.classes.map(bundle => bundle.accepts[0])
+  for class, bundle in @bundle_of {
+    if @merged.classes[bundle].accepts.has(editions[class]) { chosen[bundle] = editions[class] }
+  }
+
+  chosen
+}
+
+pub fn Merger.by_class(self, editions: [Size]) -> List<Size> {
+  @bundle_of.map(bundle => editions[bundle])
+}
+
+// Turns a plan for the bundles into one for their classes, which moves the same books.
+pub fn Merger.share_out(self, deliveries: [Delivery]) -> List<Delivery> {
+  var editions = List.filled(@merged.classes.size, Size(0))
+  var lots =
+    List.filled(@merged.editions.size, List.filled(@merged.schools.size, List<(Source, Int)>()))
+  for delivery in deliveries {
+    editions[delivery.class] = delivery.edition
+    school = @merged.classes[delivery.class].school
+    lots[delivery.edition][school].push((delivery.source, delivery.copies))
+  }
+
+  draft.share_out(@original, @by_class(editions), lots)
+}
