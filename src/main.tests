@@ -84,6 +84,48 @@ test "a negative charge for a trip is exit code 1" {
   expect Stdout.out == "" and Log.lines[0].contains("per_trip")
 }
 
+test "a teacher's classes get one edition, even if that takes more shipping or buying" {
+  expect_report(each("teacher_by_shipping", "teacher_by_buying", "teacher_with_trips"), 100)
+}
+
+test "other classes make room for a teacher's" { expect_report("teacher_for_free", each(0, 100)) }
+
+test "teachers with one class each are planned as ever, whatever their names" {
+  expect_report("teacher_namesakes", 100)
+}
+
+test "teachers whose classes have no edition in common are named" {
+  expect_report("teachers_without_common_edition", 100)
+}
+
+test "if those are the only teachers, the report is the same but for their names" {
+  expect run_on(riverside.replace(`"Fong"`, `"Fong", "teacher": "Evans"`)) == 0
+  expect Stdout.out == riverside_report
+
+  source = district_file("teachers_without_common_edition.json").replace(`"teacher": "Fong", `, "")
+  unnamed = source.replace(`"teacher": "Ortiz", `, "").replace(`"teacher": "Diaz", `, "")
+  expect report_on(source, 100)
+    == report_on(unnamed, 100)
+      + "Ortiz at Adams has more than one edition.\nDiaz at Adams has more than one edition.\n"
+}
+
+test "a blank teacher is exit code 1" {
+  source = district_file("teacher_by_shipping.json")
+    .replace(`"Evans", "students": 28`, `" ", "students": 28`)
+  expect run_on(source) == 1 and Stdout.out == "" and Log.lines[0].contains("blank")
+}
+
+test "a teacher can have more students than one class may" {
+  source = `
+    {"editions": [{"name": "free", "price": 0}], "freight": {"per_copy": 0, "per_copy_mile": 0},
+     "schools": [{"name": "Adams", "latitude": 0, "longitude": 0, "classes": [
+       {"name": "A", "teacher": "Diaz", "students": 1000000000, "accepts": ["free"]},
+       {"name": "B", "teacher": "Diaz", "students": 73741823, "accepts": ["free"]}]}]}
+    `
+  expect run_on(source) == 0 and Stdout.out.contains("  1,073,741,823  $0.00  $0.00\n")
+  expect run_on(source.replace("73741823", "73741824")) == 1
+}
+
 test "an empty district has nothing to send or buy" {
   expect run_on(`{"editions": [], "freight": {"per_copy": 0, "per_copy_mile": 0}, "schools": []}`)
     == 0

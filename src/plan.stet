@@ -122,6 +122,17 @@ pub fn sends_and_buys_nothing(district: District, plan: [Delivery]) -> Bool {
   plan.all(delivery => delivery.source == :school(district.classes[delivery.class].school))
 }
 
+// Those that are sent or bought.
+pub fn copies_moved(district: District, plan: [Delivery]) -> Int {
+  plan.sum(delivery => {
+    if delivery.source == :school(district.classes[delivery.class].school) {
+      0
+    } else {
+      delivery.copies
+    }
+  })
+}
+
 pub fn copies_for(plan: [Delivery], class: Size) -> Int {
   claim result == rules.copies_for(plan, class)
 

@@ -4,6 +4,7 @@ import ./district { District }
 import ./plan { Delivery }
 import ./rules
 import ./search { Effort }
+import ./together
 import ./trips
 
 pub data Answer { deliveries: List<Delivery>, is_cheapest: Bool }
@@ -28,13 +29,13 @@ pub fn make_plan(district: District, old_plan: [Delivery], effort: Effort) -> An
   claim if district.trip_charges is not none { rules.every_trip_pays(district, result.deliveries) }
 
   // Planning for trips never loses to ignoring them.
-  claim any search.run(_, _, _, _) returned found {
+  claim any together.run(_, _, _, _, _, _) returned found {
     rules.cost(district, result.deliveries) <= rules.cost(district, found.by_copy)
       and if district.trip_charges is none { result.deliveries == found.by_copy }
   }
 
   claim if result.is_cheapest {
-    rules.no_plan_costs_less(district, rules.cost(district, result.deliveries))
+    rules.is_least_cost(district, rules.cost(district, result.deliveries))
   }
 
   claim result.is_cheapest or rules.cost(district, result.deliveries) > 0
@@ -42,7 +43,7 @@ pub fn make_plan(district: District, old_plan: [Delivery], effort: Effort) -> An
   start = search.start_from(district, old_plan)
   var alone_editions = copy start.editions
   alone_bill = alone.improve(district, edit alone_editions)
-  found = search.run(district, start, alone_editions, effort)
+  found = together.run(district, old_plan, start, alone_editions, alone_bill, effort)
 
   if not plan.fits(district, found.deliveries)
       or not plan.faults(district, found.deliveries).is_empty() {

@@ -32,7 +32,7 @@ pub fn text(district: District, answer: Answer, old_plan: [Delivery]) -> Text {
   }
 
   proved require if answer.is_cheapest {
-    rules.no_plan_costs_less(district, rules.cost(district, answer.deliveries))
+    rules.is_least_cost(district, rules.cost(district, answer.deliveries))
   }
 
   // Nobody is told to look for a plan that's cheaper than free.
@@ -47,7 +47,7 @@ pub fn text(district: District, answer: Answer, old_plan: [Delivery]) -> Text {
         and result
           == tables
             + "\n"
-            + new_verdict(answer)
+            + new_verdict(district, answer)
             + old_verdict(district, answer.deliveries, old_plan)
             + lines
     }
@@ -55,7 +55,7 @@ pub fn text(district: District, answer: Answer, old_plan: [Delivery]) -> Text {
 
   lay_out(Sections(district, answer.deliveries, old_plan))
     + "\n"
-    + new_verdict(answer)
+    + new_verdict(district, answer)
     + old_verdict(district, answer.deliveries, old_plan)
     + teacher_lines(district, teachers.split_by(district, answer.deliveries))
 }
@@ -91,13 +91,18 @@ fn packing_lists(lists: [PackingList]) -> Text {
   if shown.is_empty() { section("Packing lists", [], [], []) } else { shown.join("\n") }
 }
 
-fn new_verdict(answer: Answer) -> Text {
-  claim result.starts_with("No valid plan costs less") == answer.is_cheapest
+fn new_verdict(district: District, answer: Answer) -> Text {
+  claim result.starts_with("No valid plan costs less")
+    == (answer.is_cheapest and not rules.has_joinable_teacher(district))
+  claim result.starts_with("No valid plan that keeps")
+    == (answer.is_cheapest and rules.has_joinable_teacher(district))
 
-  if answer.is_cheapest {
+  if not answer.is_cheapest {
+    "The new plan is the cheapest that was found. A higher --effort may find a cheaper one.\n"
+  } else if teachers.joinable(teachers.leaders(district)).is_empty() {
     "No valid plan costs less than the new one.\n"
   } else {
-    "The new plan is the cheapest that was found. A higher --effort may find a cheaper one.\n"
+    "No valid plan that keeps teachers' classes together costs less.\n"
   }
 }
 

@@ -328,3 +328,48 @@ pub spec fn is_split(district: District, plan: [Delivery], class: Int) -> Bool {
     }
   }
 }
+
+// All the classes of this class's teacher accept some one edition.
+pub spec fn has_common_edition(district: District, class: Int) -> Bool {
+  any edition: Size {
+    every at, other in district.classes {
+      if have_same_teacher(district, class, at) { other.accepts.has(edition) }
+    }
+  }
+}
+
+// A plan that keeps teachers' classes together gives these two the same edition.
+pub spec fn belong_together(district: District, one: Int, other: Int) -> Bool {
+  have_same_teacher(district, one, other) and has_common_edition(district, one)
+}
+
+pub spec fn has_joinable_teacher(district: District) -> Bool {
+  any one in 0..district.classes.size {
+    any other in 0..one { belong_together(district, one, other) }
+  }
+}
+
+pub spec fn keeps_together(district: District, plan: [Delivery]) -> Bool {
+  every one in plan {
+    every other in plan {
+      if belong_together(district, one.class, other.class) { one.edition == other.edition }
+    }
+  }
+}
+
+pub spec fn no_plan_together_costs_less(district: District, amount: Int) -> Bool {
+  every plan: List<Delivery> {
+    if is_valid(district, plan) and keeps_together(district, plan) {
+      cost(district, plan) >= amount
+    }
+  }
+}
+
+// What the report says of a plan that's confirmed.
+pub spec fn is_least_cost(district: District, amount: Int) -> Bool {
+  if has_joinable_teacher(district) {
+    no_plan_together_costs_less(district, amount)
+  } else {
+    no_plan_costs_less(district, amount)
+  }
+}

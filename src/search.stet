@@ -1,5 +1,7 @@
 // Searches for the cheapest plan. Nothing is proved about the plan, so the planner checks it.
+import ./alone
 import ./annealing
+import ./bundles { Merger }
 import ./cases { Cases }
 import ./cheapest
 import ./district { District }
@@ -18,7 +20,7 @@ pub type Effort = Int where 0 <= it <= 1_000_000
 pub data Found {
   deliveries: List<Delivery>,
   by_copy: List<Delivery>,  // the plan that's made without trip charges
-  least_cost: Int? = none,  // if it's confirmed that no plan costs less
+  least_cost: Int? = none,  // if it's confirmed, of the plans that were searched
 }
 
 // Gives each class the accepted edition that the old plan gives it most of.
@@ -67,6 +69,21 @@ pub fn run(district: District, start: Outline, alone_editions: [Size], effort: E
   }
 
   Found { deliveries, by_copy, least_cost: cost }
+}
+
+// The same, among the plans in which each class has the same edition as its leader. It's no worse
+// than `start` if that's one of them.
+pub fn run_merged(district: District, leaders: [Size], start: Outline, effort: Effort) -> Found {
+  merger = Merger(district, leaders)
+  editions = merger.by_bundle(start.editions)
+  var alone_editions = copy editions
+  _ = alone.improve(merger.merged, edit alone_editions)
+  found = run(merger.merged, Outline { ..start, editions }, alone_editions, effort)
+  Found {
+    deliveries: merger.share_out(found.deliveries),
+    by_copy: merger.share_out(found.by_copy),
+    least_cost: found.least_cost,
+  }
 }
 
 // It's no worse than any of the `starts`, which is why the plan can't cost more than theirs do.

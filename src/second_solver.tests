@@ -42,6 +42,40 @@ pub fn best_score_with_trips(district: District) -> Score {
   best
 }
 
+// Tries every edition for each of these teachers, who are known by their first classes.
+pub fn best_score_together(district: District, teachers: [Size]) -> Score {
+  teacher = teachers.first() else return best_score_with_trips(district)
+  scores = common_editions(district, teacher).map(edition => {
+    var classes = district.classes
+    for at in classes_with(district, teacher) { classes[at].accepts = [edition] }
+    best_score_together(District { ..district, classes }, teachers[1..])
+  })
+
+  scores.min() else panic("the teacher is joinable")
+}
+
+pub fn joinable_teachers(district: District) -> List<Size> {
+  List.filled_by(district.classes.size, class => Size(class)).filter(class => {
+    classes = classes_with(district, class)
+    classes.size > 1 and classes[0] == class and not common_editions(district, class).is_empty()
+  })
+}
+
+// The classes that have this one's teacher.
+fn classes_with(district: District, class: Size) -> List<Size> {
+  own = district.classes[class]
+  List.filled_by(district.classes.size, at => Size(at)).filter(at => {
+    other = district.classes[at]
+    other.teacher is not none and other.teacher == own.teacher and other.school == own.school
+  })
+}
+
+fn common_editions(district: District, class: Size) -> List<Size> {
+  district.classes[class].accepts.filter(edition => {
+    classes_with(district, class).all(at => district.classes[at].accepts.has(edition))
+  })
+}
+
 // A cent outweighs moving every copy.
 fn cent(district: District) -> Int { district.classes.sum(class => class.students) + 1 }
 
