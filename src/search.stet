@@ -12,7 +12,7 @@ import ./rerouting
 import ./routing { Outline }
 import ./rules
 import ./sketch { Sketch }
-import ./trips
+import ./trips { Trip }
 
 // How long to search for, as a percentage of the usual.
 pub type Effort = Int where 0 <= it <= 1_000_000
@@ -23,21 +23,34 @@ pub data Found {
   least_cost: Int? = none,  // if it's confirmed, of the plans that were searched
 }
 
-// Gives each class the accepted edition that the old plan gives it most of.
-pub fn start_from(district: District, old_plan: [Delivery]) -> Outline {
+pub fn start_from(district: District, deliveries: [Delivery]) -> Outline {
+  needed = if district.trip_charges is none {
+    List<Trip>()
+  } else {
+    trips.needed(district, deliveries)
+  }
+
+  routing.outline_of(editions_of(district, deliveries), needed)
+}
+
+// For each class, the accepted edition that a plan gives it most of. The plan needn't be valid.
+pub fn editions_of(district: District, deliveries: [Delivery]) -> List<Size> {
   var copies = List.filled(district.classes.size, List.filled(district.editions.size, 0))
-  for delivery in old_plan { copies[delivery.class][delivery.edition] += delivery.copies }
-  editions = List.filled_by(district.classes.size, class => {
+  for delivery in deliveries { copies[delivery.class][delivery.edition] += delivery.copies }
+  List.filled_by(district.classes.size, class => {
     district.classes[class].accepts.max_by(edition => copies[class][edition])
       else panic("a class accepts at least one edition")
   })
-
-  if district.trip_charges is none { return routing.outline_of(editions, []) }
-  routing.outline_of(editions, trips.needed(district, old_plan))
 }
 
 // The plan is no worse than `start`, or than `alone_editions` without shipping.
-pub fn run(district: District, start: Outline, alone_editions: [Size], effort: Effort) -> Found {
+pub fn run(
+  district: District,
+  start: Outline,
+  alone_editions: [Size],
+  effort: Effort,
+  should_confirm: Bool = true,
+) -> Found {
   claim if result.least_cost is some(least) { rules.no_plan_costs_less(district, least) }
   claim if district.trip_charges is none { result.deliveries == result.by_copy }
 
@@ -56,7 +69,7 @@ pub fn run(district: District, start: Outline, alone_editions: [Size], effort: E
     is_finished = searched is not none
   }
 
-  if not is_finished { return Found { deliveries, by_copy } }
+  if not (is_finished and should_confirm) { return Found { deliveries, by_copy } }
 
   cost = plan.cost(district, deliveries).total()
   is_confirmed = cost == 0 or match searched {
@@ -73,12 +86,18 @@ pub fn run(district: District, start: Outline, alone_editions: [Size], effort: E
 
 // The same, among the plans in which each class has the same edition as its leader. It's no worse
 // than `start` if that's one of them.
-pub fn run_merged(district: District, leaders: [Size], start: Outline, effort: Effort) -> Found {
+pub fn run_merged(
+  district: District,
+  leaders: [Size],
+  start: Outline,
+  effort: Effort,
+  should_confirm: Bool = true,
+) -> Found {
   merger = Merger(district, leaders)
   editions = merger.by_bundle(start.editions)
   var alone_editions = copy editions
   _ = alone.improve(merger.merged, edit alone_editions)
-  found = run(merger.merged, Outline { ..start, editions }, alone_editions, effort)
+  found = run(merger.merged, Outline { ..start, editions }, alone_editions, effort, should_confirm)
   Found {
     deliveries: merger.share_out(found.deliveries),
     by_copy: merger.share_out(found.by_copy),

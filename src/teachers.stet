@@ -4,7 +4,11 @@ import ./orders
 import ./plan { Delivery }
 import ./rules
 
-// A class that has no teacher stands for itself.
+// For each class, its teacher's first class. One that has no teacher stands for itself.
+fn first_classes(district: District) -> List<Size> {
+  List.filled_by(district.classes.size, at => first_class(district, at))
+}
+
 fn first_class(district: District, at: Size) -> Size {
   class = district.classes[at]
   if class.teacher is none { return at }
@@ -16,7 +20,7 @@ fn first_class(district: District, at: Size) -> Size {
 // For each class, the one whose edition it should share. That's its teacher's first class, or else
 // itself if that teacher's classes accept no edition in common.
 pub fn leaders(district: District) -> List<Size> {
-  firsts = List.filled_by(district.classes.size, class => first_class(district, class))
+  firsts = first_classes(district)
   var common = district.classes.map(class => copy class.accepts)
   for at, class in district.classes {
     common[firsts[at]].retain(edition => class.accepts.has(edition))
@@ -39,6 +43,26 @@ pub fn joinable(leaders: [Size]) -> List<Size> {
   marked(is_followed)
 }
 
+// Only the classes of the `kept` teachers still follow their leaders.
+pub fn only(leaders: [Size], kept: [Size]) -> List<Size> {
+  wanted = Set.of(kept)
+  List.filled_by(leaders.size, class => if wanted.has(leaders[class]) {
+    leaders[class]
+  } else {
+    Size(class)
+  })
+}
+
+// The leaders who have a follower with another edition.
+pub fn split_leaders(leaders: [Size], editions: [Size]) -> List<Size> {
+  var is_split = List.filled(leaders.size, false)
+  for class, leader in leaders {
+    if editions[class] != editions[leader] { is_split[leader] = true }
+  }
+
+  marked(is_split)
+}
+
 // These are the teachers who get more than one edition, each once and in order, and no others.
 pub spec fn are_split_by(teachers: [Size], district: District, plan: [Delivery]) -> Bool {
   every later in 0..teachers.size {
@@ -54,14 +78,8 @@ pub fn split_by(district: District, plan: [Delivery]) -> List<Size> {
   proved require rules.is_valid(district, plan)
   claim are_split_by(result, district, plan)
 
-  sets = orders.class_sets(district, plan)
-  var is_split = List.filled(sets.size, false)
-  for class, set in sets {
-    teacher = first_class(district, class)
-    if set.edition != sets[teacher].edition { is_split[teacher] = true }
-  }
-
-  marked(is_split)
+  editions = orders.class_sets(district, plan).map(set => set.edition)
+  split_leaders(first_classes(district), editions)
 }
 
 // The positions that are true.

@@ -1,6 +1,7 @@
 // Searches for the cheapest plan that keeps each teacher's classes together. The rules on what a
 // plan may cost outrank that, so teachers are split if that plan would break one.
 import ./alone { Bill }
+import ./compromise
 import ./district { District }
 import ./limit { Limit }
 import ./plan { Delivery }
@@ -32,20 +33,18 @@ pub fn run(
   if plan.faults(district, old_plan).is_empty() { rivals.push(old_plan) }
 
   plain = District { ..district, trip_charges: none }
-  by_copy = within(plain, joined.by_copy, rivals, alone_bill, effort)
+  by_copy = within(plain, leaders, joined.by_copy, rivals, alone_bill, effort)
   if district.trip_charges is none { return Found { ..joined, deliveries: by_copy, by_copy } }
 
   rivals.push(by_copy)
-  Found {
-    ..joined,
-    deliveries: within(district, joined.deliveries, rivals, alone_bill, effort),
-    by_copy,
-  }
+  deliveries = within(district, leaders, joined.deliveries, rivals, alone_bill, effort)
+  Found { ..joined, deliveries, by_copy }
 }
 
 // Returns `joined`, unless it's worse than one of the `rivals` or than going without shipping.
 fn within(
   district: District,
+  leaders: [Size],
   joined: [Delivery],
   rivals: [List<Delivery>],
   alone_bill: Bill?,
@@ -54,11 +53,6 @@ fn within(
   limit = Limit(district, rivals, alone_bill)
   if limit.allows(district, joined) { return joined }
 
-  start = search.start_from(
-    district,
-    rivals.min_by(rival => plan.cost(district, rival).total()) else joined,
-  )
-  var alone_editions = copy start.editions
-  _ = alone.improve(district, edit alone_editions)
-  search.run(district, start, alone_editions, effort).deliveries
+  cheapest = rivals.min_by(rival => plan.cost(district, rival).total()) else joined
+  compromise.find(district, leaders, limit, search.start_from(district, cheapest), effort)
 }
