@@ -2,12 +2,15 @@
 import ./district { District }
 import ./limit { Limit }
 import ./plan { Delivery }
+import ./rearranging
 import ./routing { Outline }
 import ./search { Effort }
 import ./teachers
 
-// With more joinable teachers than this, there are too many sets of them to try.
+// A *trial* searches for a plan that keeps one set of teachers together. There are enough of them
+// to try every set of a few teachers.
 const few_teachers = 4
+const most_trials = 1 << few_teachers
 
 type Compromise {
   district: read District,
@@ -37,7 +40,12 @@ pub fn find(
     best: apart.deliveries,
   }
 
-  if compromise.joinable.size <= few_teachers { compromise.try_every_set() }
+  if compromise.joinable.size <= few_teachers {
+    compromise.try_every_set()
+  } else {
+    compromise.try_easiest_first()
+  }
+
   compromise.best
 }
 
@@ -45,6 +53,28 @@ fn Compromise.try_every_set(edit self) {
   var sets: List<List<Size>> = [[]]
   for teacher in @joinable { sets.append(sets.map(set => set + [teacher])) }
   for set in sets[1..] { _ = @try_keeping(set, search.start_from(@district, @best)) }
+}
+
+// Begins with the teachers who cost nothing to keep together. Of the rest, it tries to add ever
+// smaller batches, and at last one at a time.
+fn Compromise.try_easiest_first(edit self) {
+  var start = search.start_from(@district, @best)
+  misfits = rearranging.improve(@district, @best, edit start.editions)
+  _ = @try_keeping(teachers.unsplit_leaders(@leaders, start.editions), start)
+  if not @limit.may_move_books { return }
+
+  var waiting = misfits.sorted_by(misfit => misfit.lacking).map(misfit => misfit.teacher)
+  var batch_size = waiting.size
+  for _ in 1..most_trials {
+    start = search.start_from(@district, @best)
+    kept = Set.of(teachers.unsplit_leaders(@leaders, start.editions))
+    waiting.retain(teacher => not kept.has(teacher))
+    if waiting.is_empty() { return }
+
+    batch_size = batch_size.ceil_div(2)
+    is_added = @try_keeping(kept.keys() + waiting.first_items(batch_size), start)
+    if not is_added and batch_size == 1 { _ = waiting.remove(0) }
+  }
 }
 
 // Searches for a plan that keeps these teachers together, and returns whether it's the new best.
@@ -58,10 +88,6 @@ fn Compromise.try_keeping(edit self, kept: [Size], start: Outline) -> Bool {
 
 // A lower score is better.
 fn Compromise.score(self, deliveries: [Delivery]) -> (Int, Int, Int) {
-  cost = plan.cost(@district, deliveries).total()
-  (@split_by(deliveries).size, cost, plan.copies_moved(@district, deliveries))
-}
-
-fn Compromise.split_by(self, deliveries: [Delivery]) -> List<Size> {
-  teachers.split_leaders(@leaders, search.editions_of(@district, deliveries))
+  split = teachers.split_leaders(@leaders, search.editions_of(@district, deliveries))
+  (split.size, plan.cost(@district, deliveries).total(), plan.copies_moved(@district, deliveries))
 }

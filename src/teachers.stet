@@ -63,6 +63,12 @@ pub fn split_leaders(leaders: [Size], editions: [Size]) -> List<Size> {
   marked(is_split)
 }
 
+// The leaders who have followers, all with the same edition.
+pub fn unsplit_leaders(leaders: [Size], editions: [Size]) -> List<Size> {
+  split = Set.of(split_leaders(leaders, editions))
+  joinable(leaders).filter(leader => not split.has(leader))
+}
+
 // These are the teachers who get more than one edition, each once and in order, and no others.
 pub spec fn are_split_by(teachers: [Size], district: District, plan: [Delivery]) -> Bool {
   every later in 0..teachers.size {
