@@ -72,6 +72,16 @@ def with_trips(district, per_trip=25, per_trip_mile=1.40):
     return {**district, "freight": {**district["freight"], "per_trip": per_trip, "per_trip_mile": per_trip_mile}}
 
 
+def with_teachers(district, seed=0):
+    """Most classes have one of a few teachers at their school, who have about three each."""
+    rng = random.Random(seed)
+    for school in district["schools"]:
+        for class_ in school["classes"]:
+            if rng.random() < 0.9:
+                class_["teacher"] = f"Teacher {rng.randint(0, len(school['classes']) // 4)}"
+    return district
+
+
 def tables_of(report):
     """Each section's rows, by its title."""
     tables = {}
@@ -201,6 +211,48 @@ def audit_against_no_shipping(schools, usable, cost, copies_moved):
         assert not copies_moved, f"{copies_moved} copies move, though every school can supply itself"
 
 
+def by_teacher(classes, rows):
+    """Each (teacher, school)'s classes, with the editions that they're given, in the file's order."""
+    teachers = {}
+    for (school, class_), row in zip(classes, rows):
+        if "teacher" in class_:
+            teachers.setdefault((class_["teacher"], school), []).append((class_, row[2]))
+    return teachers
+
+
+def common_editions(taught):
+    return set.intersection(*(set(class_["accepts"]) for class_, _ in taught))
+
+
+def is_split(taught):
+    return len({edition for _, edition in taught}) > 1
+
+
+def as_planned(classes, teachers):
+    """A teacher's classes count as one if they're kept together."""
+    planned = [(school, class_) for school, class_ in classes if "teacher" not in class_]
+    for (_, school), taught in teachers.items():
+        if is_split(taught):
+            planned += [(school, class_) for class_, _ in taught]
+        else:
+            students = sum(class_["students"] for class_, _ in taught)
+            planned.append((school, {"students": students, "accepts": common_editions(taught)}))
+    return planned
+
+
+def audit_teachers(report, teachers):
+    """Returns the report without its last lines, which name the teachers who are split."""
+    lines = "".join(
+        f"{teacher} at {school} has more than one edition.\n"
+        for (teacher, school), taught in teachers.items()
+        if is_split(taught)
+    )
+    assert report.endswith(lines), "the wrong teachers are named"
+    is_any_joinable = any(len(taught) > 1 and common_editions(taught) for taught in teachers.values())
+    assert ("No valid plan costs less" if is_any_joinable else "classes together") not in report
+    return report.removesuffix(lines)
+
+
 def audit_verdict(report, new_cost, old_cost, faults):
     _search, verdict, *reasons = (line.strip() for line in report.split("\n\n")[-1].splitlines())
     if not faults:
@@ -258,8 +310,10 @@ def audit(district, report):
 
     # Keeping classes whole can take up to one more class's set of each edition. Where trips are
     # charged, any number of books may be bought to save one.
-    largest_class = max((class_["students"] for _, class_ in classes), default=0)
-    needless = purchases - least_purchases(classes, usable)
+    teachers = by_teacher(classes, tables["Classes"])
+    planned = as_planned(classes, teachers)
+    largest_class = max((class_["students"] for _, class_ in planned), default=0)
+    needless = purchases - least_purchases(planned, usable)
     assert 0 <= needless, "the plan buys fewer books than it can"
     assert charges or needless <= largest_class * sum(EDITIONS.values()), f"{needless} cents go on needless books"
 
@@ -282,7 +336,7 @@ def audit(district, report):
     audit_against_no_shipping(district["schools"], usable, new[-1], sent.total() + bought.total())
     old_costs, faults = judge_old_plan(classes, usable, freight, charges)
     assert old == old_costs, f"the old plan costs {old_costs}, and not {old}"
-    audit_verdict(report, new[-1], old_costs[-1], faults)
+    audit_verdict(audit_teachers(report, teachers), new[-1], old_costs[-1], faults)
     return new[-1], old_costs[-1], not faults
 
 
