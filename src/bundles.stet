@@ -1,8 +1,28 @@
 // Merges classes that are to share an edition into one large class, called a *bundle*. A search of
 // the merged district then keeps them together, without knowing of teachers.
+part proofs/bundles
+
 import ./district { Class, District }
 import ./draft
 import ./plan { Delivery, Source }
+import ./rules
+
+// Classes that have the same leader get the same edition.
+pub spec fn follows(plan: [Delivery], leaders: [Size]) -> Bool {
+  every one in plan {
+    every other in plan {
+      if leaders.get(one.class) == leaders.get(other.class) { one.edition == other.edition }
+    }
+  }
+}
+
+pub spec fn none_following_costs_less(district: District, leaders: [Size], amount: Int) -> Bool {
+  every plan: List<Delivery> {
+    if rules.is_valid(district, plan) and follows(plan, leaders) {
+      rules.cost(district, plan) >= amount
+    }
+  }
+}
 
 pub type Merger {
   original: read District,
@@ -14,10 +34,27 @@ pub type Merger {
 // leader have to accept an edition in common.
 pub fn Merger.new(district: District, leaders: [Size]) -> Merger {
   from district
-  require leaders.all(leader => leaders.get(leader) == leader)
+  require leaders.size == district.classes.size,
+    leaders.all(leader => leaders.get(leader) == leader)
+  require every class, leader in leaders {
+    district.classes[leader].school == district.classes[class].school
+  }
+
+  // Merging loses no plan that follows the leaders.
+  claim every amount: Int {
+    if rules.no_plan_costs_less(result.merged, amount) {
+      none_following_costs_less(district, leaders, amount)
+    }
+  } by {
+    loses_no_plan(result.merged, district, leaders, result.bundle_of, amount)
+  }
 
   var classes = List<Class>(), bundle_of = List<Size>()
   for at, class in district.classes {
+    invariant bundle_of.size == at and are_bundles(classes, district, bundle_of)
+    invariant groups_alike(bundle_of, leaders)
+    invariant every done in 0..at { leaders[done] <= done }
+
     if leaders[at] == at {
       bundle_of.push(classes.size)
       classes.push(class)

@@ -99,7 +99,7 @@ fn new_verdict(district: District, answer: Answer) -> Text {
 
   if not answer.is_cheapest {
     "The new plan is the cheapest that was found. A higher --effort may find a cheaper one.\n"
-  } else if teachers.joinable(teachers.leaders(district)).is_empty() {
+  } else if not teachers.has_joinable(district) {
     "No valid plan costs less than the new one.\n"
   } else {
     "No valid plan that keeps teachers' classes together costs less.\n"

@@ -93,6 +93,10 @@ pub fn run_merged(
   effort: Effort,
   should_confirm: Bool = true,
 ) -> Found {
+  claim if result.least_cost is some(least) {
+    bundles.none_following_costs_less(district, leaders, least)
+  }
+
   merger = Merger(district, leaders)
   editions = merger.by_bundle(start.editions)
   var alone_editions = copy editions

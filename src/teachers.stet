@@ -4,8 +4,22 @@ import ./orders
 import ./plan { Delivery }
 import ./rules
 
+// Each class leads itself or follows an earlier one that does.
+spec fn are_grouped(leaders: [Size], district: District) -> Bool {
+  leaders.size == district.classes.size
+    and every class, leader in leaders { leader <= class and leaders[leader] == leader }
+}
+
 // For each class, its teacher's first class. One that has no teacher stands for itself.
 fn first_classes(district: District) -> List<Size> {
+  claim are_grouped(result, district)
+  claim every one in 0..result.size {
+    every other in 0..result.size {
+      (result[one] == result[other])
+        == (one == other or rules.have_same_teacher(district, one, other))
+    }
+  }
+
   List.filled_by(district.classes.size, at => first_class(district, at))
 }
 
@@ -20,9 +34,26 @@ fn first_class(district: District, at: Size) -> Size {
 // For each class, the one whose edition it should share. That's its teacher's first class, or else
 // itself if that teacher's classes accept no edition in common.
 pub fn leaders(district: District) -> List<Size> {
+  claim are_grouped(result, district)
+  claim every one in 0..result.size {
+    every other in 0..result.size {
+      (result[one] == result[other])
+        == (one == other or rules.belong_together(district, one, other))
+    }
+  }
+
   firsts = first_classes(district)
   var common = district.classes.map(class => copy class.accepts)
   for at, class in district.classes {
+    invariant common.size == firsts.size and every first, editions in common {
+      every edition: Size {
+        editions.has(edition)
+          == (district.classes[first].accepts.has(edition) and every done in 0..at {
+            if firsts[done] == first { district.classes[done].accepts.has(edition) }
+          })
+      }
+    }
+
     common[firsts[at]].retain(edition => class.accepts.has(edition))
   }
 
@@ -35,12 +66,30 @@ pub fn leaders(district: District) -> List<Size> {
 
 // A teacher is *joinable* if they have two or more classes, and those accept an edition in common.
 pub fn joinable(leaders: [Size]) -> List<Size> {
+  claim result.is_empty() == every class, leader in leaders { leader == class }
+
   var is_followed = List.filled(leaders.size, false)
   for class, leader in leaders {
+    invariant every done in 0..class {
+      leaders[done] == done or is_followed.get(leaders[done]) == true
+    }
+
+    invariant if is_followed.has(true) {
+      any done in 0..class { leaders[done] != done }
+    }
+
     if leader != class { is_followed[leader] = true }
   }
 
-  marked(is_followed)
+  found = marked(is_followed)
+  prove found.is_empty() or found.has(found[0])
+  found
+}
+
+pub fn has_joinable(district: District) -> Bool {
+  claim result == rules.has_joinable_teacher(district)
+
+  not joinable(leaders(district)).is_empty()
 }
 
 // Only the classes of the `kept` teachers still follow their leaders.
@@ -55,8 +104,26 @@ pub fn only(leaders: [Size], kept: [Size]) -> List<Size> {
 
 // The leaders who have a follower with another edition.
 pub fn split_leaders(leaders: [Size], editions: [Size]) -> List<Size> {
+  claim is_rising(result)
+  claim every teacher: Size {
+    result.has(teacher)
+      == any class, leader in leaders { leader == teacher and editions[class] != editions[leader] }
+  }
+
   var is_split = List.filled(leaders.size, false)
   for class, leader in leaders {
+    invariant is_split.size == leaders.size and every done in 0..class {
+      editions[done] == editions[leaders[done]] or is_split.get(leaders[done]) == true
+    }
+
+    invariant every teacher in 0..is_split.size {
+      if is_split[teacher] {
+        any done in 0..class {
+          leaders[done] == teacher and editions[done] != editions[teacher]
+        }
+      }
+    }
+
     if editions[class] != editions[leader] { is_split[leader] = true }
   }
 
@@ -71,13 +138,10 @@ pub fn unsplit_leaders(leaders: [Size], editions: [Size]) -> List<Size> {
 
 // These are the teachers who get more than one edition, each once and in order, and no others.
 pub spec fn are_split_by(teachers: [Size], district: District, plan: [Delivery]) -> Bool {
-  every later in 0..teachers.size {
-    every earlier in 0..later { teachers[earlier] < teachers[later] }
+  is_rising(teachers) and every class: Size {
+    teachers.has(class)
+      == (rules.is_first_class(district, class) and rules.is_split(district, plan, class))
   }
-    and every class: Size {
-      teachers.has(class)
-        == (rules.is_first_class(district, class) and rules.is_split(district, plan, class))
-    }
 }
 
 pub fn split_by(district: District, plan: [Delivery]) -> List<Size> {
@@ -88,8 +152,17 @@ pub fn split_by(district: District, plan: [Delivery]) -> List<Size> {
   split_leaders(first_classes(district), editions)
 }
 
+spec fn is_rising(positions: [Size]) -> Bool {
+  every later in 0..positions.size {
+    every earlier in 0..later { positions[earlier] < positions[later] }
+  }
+}
+
 // The positions that are true.
 fn marked(marks: [Bool]) -> List<Size> {
+  claim is_rising(result)
+  claim every at: Size { result.has(at) == (at < marks.size and marks[at]) }
+
   var positions = List<Size>()
   for at, is_marked in marks {
     if is_marked { positions.push(at) }

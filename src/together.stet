@@ -23,11 +23,11 @@ pub fn run(
   claim if district.trip_charges is none { result.deliveries == result.by_copy }
   claim if result.least_cost is some(least) { rules.is_least_cost(district, least) }
 
-  leaders = teachers.leaders(district)
-  if teachers.joinable(leaders).is_empty() {
+  if not teachers.has_joinable(district) {
     return search.run(district, start, alone_editions, effort)
   }
 
+  leaders = teachers.leaders(district)
   joined = search.run_merged(district, leaders, start, effort)
   var rivals = List<List<Delivery>>()
   if plan.faults(district, old_plan).is_empty() { rivals.push(old_plan) }
