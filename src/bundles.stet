@@ -30,6 +30,10 @@ pub type Merger {
   bundle_of: List<Size>,  // by class
 }
 
+pub spec fn Merger.is_led_by(self, leaders: [Size]) -> Bool {
+  @bundle_of.size == leaders.size and groups_alike(@bundle_of, leaders)
+}
+
 // Each class joins its *leader*, which is itself or an earlier class at its school. Those with one
 // leader have to accept an edition in common.
 pub fn Merger.new(district: District, leaders: [Size]) -> Merger {
@@ -39,6 +43,8 @@ pub fn Merger.new(district: District, leaders: [Size]) -> Merger {
   require every class, leader in leaders {
     district.classes[leader].school == district.classes[class].school
   }
+
+  claim result.is_led_by(leaders)
 
   // Merging loses no plan that follows the leaders.
   claim every amount: Int {
@@ -85,6 +91,10 @@ pub fn Merger.by_class(self, editions: [Size]) -> List<Size> {
 
 // Turns a plan for the bundles into one for their classes, which moves the same books.
 pub fn Merger.share_out(self, deliveries: [Delivery]) -> List<Delivery> {
+  claim every leaders: List<Size> {
+    if @is_led_by(leaders) { follows(result, leaders) }
+  }
+
   var editions = List.filled(@merged.classes.size, Size(0))
   var lots =
     List.filled(@merged.editions.size, List.filled(@merged.schools.size, List<(Source, Int)>()))

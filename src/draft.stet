@@ -71,6 +71,8 @@ pub fn share_out(
   editions: [Size],
   take unshared: List<List<List<(Source, Int)>>>,
 ) -> List<Delivery> {
+  claim every delivery in result { editions.get(delivery.class) == delivery.edition }
+
   var deliveries = List<Delivery>()
   for class, wanted in district.classes {
     edition = editions[class]

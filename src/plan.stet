@@ -124,6 +124,8 @@ pub fn sends_and_buys_nothing(district: District, plan: [Delivery]) -> Bool {
 
 // Those that are sent or bought.
 pub fn copies_moved(district: District, plan: [Delivery]) -> Int {
+  claim if rules.sends_and_buys_nothing(district, plan) { result == 0 }
+
   plan.sum(delivery => {
     if delivery.source == :school(district.classes[delivery.class].school) {
       0

@@ -93,6 +93,7 @@ pub fn run_merged(
   effort: Effort,
   should_confirm: Bool = true,
 ) -> Found {
+  claim bundles.follows(result.deliveries, leaders)
   claim if result.least_cost is some(least) {
     bundles.none_following_costs_less(district, leaders, least)
   }

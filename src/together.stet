@@ -10,6 +10,12 @@ import ./rules
 import ./search { Effort, Found }
 import ./teachers
 
+spec fn is_worse_than_alone(district: District, plan: [Delivery], alone_bill: Bill?) -> Bool {
+  alone_bill is some(bill)
+    and (rules.cost(district, plan) > bill.cents
+      or (bill.copies == 0 and not rules.sends_and_buys_nothing(district, plan)))
+}
+
 // `start` is the old plan's outline, and `alone_editions` are the ones that come to `alone_bill`.
 pub fn run(
   district: District,
@@ -23,6 +29,17 @@ pub fn run(
   claim if district.trip_charges is none { result.deliveries == result.by_copy }
   claim if result.least_cost is some(least) { rules.is_least_cost(district, least) }
 
+  // No joinable teacher is split, unless the plan that was found for keeping them all breaks a
+  // rule.
+  claim rules.keeps_together(district, result.deliveries)
+    or any search.run_merged(_, _, _, _, _) returned joined {
+      cost = rules.cost(district, joined.deliveries)
+      rules.keeps_together(district, joined.deliveries)
+        and (is_worse_than_alone(district, joined.deliveries, alone_bill)
+          or (rules.is_valid(district, old_plan) and cost > rules.cost(district, old_plan))
+          or (district.trip_charges is not none and cost > rules.cost(district, result.by_copy)))
+    }
+
   if not teachers.has_joinable(district) {
     return search.run(district, start, alone_editions, effort)
   }
@@ -32,10 +49,14 @@ pub fn run(
   var rivals = List<List<Delivery>>()
   if plan.faults(district, old_plan).is_empty() { rivals.push(old_plan) }
 
+  if district.trip_charges is none {
+    deliveries = within(district, leaders, joined.deliveries, rivals, alone_bill, effort)
+    return Found { ..joined, deliveries, by_copy: deliveries }
+  }
+
+  // The plan that the same district would get without trip charges is a rival too.
   plain = District { ..district, trip_charges: none }
   by_copy = within(plain, leaders, joined.by_copy, rivals, alone_bill, effort)
-  if district.trip_charges is none { return Found { ..joined, deliveries: by_copy, by_copy } }
-
   rivals.push(by_copy)
   deliveries = within(district, leaders, joined.deliveries, rivals, alone_bill, effort)
   Found { ..joined, deliveries, by_copy }
@@ -50,6 +71,10 @@ fn within(
   alone_bill: Bill?,
   effort: Effort,
 ) -> List<Delivery> {
+  claim result == joined
+    or is_worse_than_alone(district, joined, alone_bill)
+    or any rival in rivals { rules.cost(district, joined) > rules.cost(district, rival) }
+
   limit = Limit(district, rivals, alone_bill)
   if limit.allows(district, joined) { return joined }
 
