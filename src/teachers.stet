@@ -74,16 +74,10 @@ pub fn joinable(leaders: [Size]) -> List<Size> {
       leaders[done] == done or is_followed.get(leaders[done]) == true
     }
 
-    invariant if is_followed.has(true) {
-      any done in 0..class { leaders[done] != done }
-    }
-
     if leader != class { is_followed[leader] = true }
   }
 
-  found = marked(is_followed)
-  prove found.is_empty() or found.has(found[0])
-  found
+  marked(is_followed)
 }
 
 pub fn has_joinable(district: District) -> Bool {

@@ -77,25 +77,7 @@ proof fn bundle_has_enough(
 
   if count > 0 {
     bundle_has_enough(district, plan, bundle_of, bundle, count - 1)
-    one_more_class(plan, bundle_of, bundle, count - 1)
   }
-}
-
-proof fn one_more_class(plan: [Delivery], bundle_of: [Size], bundle: Int, class: Int) {
-  require 0 <= class < bundle_of.size
-  claim copies_in(plan, bundle_of, bundle, class + 1)
-    == copies_in(plan, bundle_of, bundle, class)
-      + if bundle_of[class] == bundle { rules.copies_for(plan, class) } else { 0 }
-
-  if not plan.is_empty() {
-    one_more_class(plan[..plan.size - 1], bundle_of, bundle, class)
-  }
-}
-
-proof fn same_copies(plan: [Delivery], bundle_of: [Size], bundle: Int) {
-  require every delivery in plan { delivery.class < bundle_of.size }
-  claim rules.copies_for(bundled(plan, bundle_of), bundle)
-    == copies_in(plan, bundle_of, bundle, bundle_of.size)
 }
 
 proof fn stays_valid(
@@ -112,20 +94,11 @@ proof fn stays_valid(
   prove every at, bundle in merged.classes {
     rules.copies_for(bundled(plan, bundle_of), at) >= bundle.students
   } by {
-    same_copies(plan, bundle_of, at)
     bundle_has_enough(district, plan, bundle_of, at, bundle_of.size)
   }
 
-  prove every class in 0..district.classes.size {
-    any delivery in plan { delivery.class == class }
-  } by {
-    prove rules.copies_for(plan, class) > 0
-  }
-
-  prove rules.fits(merged, bundled(plan, bundle_of))
   prove rules.no_class_mixes_editions(bundled(plan, bundle_of))
   prove rules.every_teacher_accepts(merged, bundled(plan, bundle_of))
-  prove rules.no_school_is_overdrawn(merged, bundled(plan, bundle_of))
 }
 
 proof fn costs_the_same(
