@@ -43,6 +43,11 @@ test "one more student gets one more book, and nothing is sent" {
   expect_report("one_more_student", each(0, 100))
 }
 
+test "a new class gets the spare books from next door, and nothing else is sent" {
+  set_time_limit(120s)
+  expect_report(each("new_class", "new_class_with_trips"), 100)
+}
+
 test "spare and damaged copies don't unsettle a district" {
   expect_report("settled_with_spares", 0)
 }

@@ -4,7 +4,7 @@ import random
 import sys
 
 sys.dont_write_bytecode = True
-from audit import check, make_district
+from audit import EDITIONS, check, make_district, with_trips
 
 
 def settled(district):
@@ -23,6 +23,35 @@ def with_one_more_student(district):
     return district
 
 
+def school(name, latitude, longitude, books, sizes):
+    return {
+        "name": name,
+        "latitude": latitude,
+        "longitude": longitude,
+        "books": [{"edition": edition, "copies": copies} for edition, copies in books],
+        "classes": [{"name": f"P{at}", "students": size, "accepts": list(EDITIONS)} for at, size in enumerate(sizes)],
+    }
+
+
+def exact_fits(count, *others):
+    """`count` schools that have just the books for their 8 classes, and then the others."""
+    schools = []
+    for at in range(count):
+        sizes = [20 + (7 * at + 3 * room) % 13 for room in range(8)]
+        books = zip(list(EDITIONS) * 3, sizes)
+        schools.append(school(f"S{at}", 41 + at % 32 / 50, -94 + at // 32 / 50, books, sizes))
+    return {**make_district(0, 1, 1), "schools": schools + list(others)}
+
+
+def check_new_class():
+    new, store = school("New", 41.01, -94, [], [25]), school("Store", 41.02, -94, [("2022", 25)], [])
+    for count, effort in (20, "100"), (200, "1"):
+        district = exact_fits(count, new, store)
+        assert check(district, "--effort", effort)[0] <= 1225
+        assert check(with_trips(district), "--effort", effort)[0] <= 3822
+
+
+check_new_class()
 for school_count, class_count, freight in (40, 12, (0, 0)), (1000, 8, (0.40, 0.12)):
     district = settled(make_district(1, school_count, 1, freight, (class_count, class_count)))
     check(district, "--effort", "0")

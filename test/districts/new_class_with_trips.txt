@@ -1,0 +1,90 @@
+Classes
+  School  Class  Edition  Copies
+  S0      P0     2011         22
+  S0      P1     2016         36
+  S0      P2     2022         20
+  S0      P3     2011         26
+  S0      P4     2016         21
+  S0      P5     2022         33
+  S1      P0     2011         18
+  S1      P1     2016         30
+  S1      P2     2022         31
+  S1      P3     2011         18
+  S1      P4     2016         32
+  S1      P5     2022         26
+  S2      P0     2011         18
+  S2      P1     2016         34
+  S2      P2     2022         25
+  S2      P3     2011         32
+  S2      P4     2016         33
+  S2      P5     2022         35
+  S3      P0     2011         18
+  S3      P1     2016         31
+  S3      P2     2022         35
+  S3      P3     2011         21
+  S3      P4     2016         23
+  S3      P5     2022         27
+  S4      P0     2011         36
+  S4      P1     2016         19
+  S4      P2     2022         33
+  S4      P3     2011         25
+  S4      P4     2016         30
+  S4      P5     2022         31
+  S5      P0     2011         34
+  S5      P1     2016         21
+  S5      P2     2022         23
+  S5      P3     2011         34
+  S5      P4     2016         30
+  S5      P5     2022         29
+  New     P0     2022         25
+
+Packing list for Store
+  Send to  Edition  Copies   Each   Cost
+  New      2022         25  $0.00  $0.00
+
+Trips
+  From  To     Out  Back  Charge
+  New   Store    0    25   $0.00
+
+Purchases
+  None.
+
+Books
+  School  Edition  Owned  Received  Bought  Sent  In classes  Unusable  Left over
+  S0      2011        48         0       0     0          48         0          0
+  S0      2016        57         0       0     0          57         0          0
+  S0      2022        53         0       0     0          53         0          0
+  S1      2011        36         0       0     0          36         0          0
+  S1      2016        62         0       0     0          62         0          0
+  S1      2022        57         0       0     0          57         0          0
+  S2      2011        50         0       0     0          50         0          0
+  S2      2016        67         0       0     0          67         0          0
+  S2      2022        60         0       0     0          60         0          0
+  S3      2011        39         0       0     0          39         0          0
+  S3      2016        54         0       0     0          54         0          0
+  S3      2022        62         0       0     0          62         0          0
+  S4      2011        61         0       0     0          61         0          0
+  S4      2016        49         0       0     0          49         0          0
+  S4      2022        64         0       0     0          64         0          0
+  S5      2011        68         0       0     0          68         0          0
+  S5      2016        51         0       0     0          51         0          0
+  S5      2022        52         0       0     0          52         0          0
+  New     2022         0        25       0     0          25         0          0
+  Store   2022        25         0       0    25           0         0          0
+  Total            1,015        25       0    25       1,015         0          0
+
+Costs
+  Plan  Shipping   Trips  Purchases   Total
+  New      $0.00   $0.00      $0.00   $0.00
+  Old      $9.93  $28.59      $0.00  $38.52
+
+No valid plan costs less than the new one.
+The old plan isn't valid, so its cost sets no limit:
+  P4 at S1 gets a mix of editions.
+  P5 at S1 gets a mix of editions.
+  P4 at S2 gets a mix of editions.
+  P5 at S2 gets a mix of editions.
+  P5 at S3 gets a mix of editions.
+  P4 at S4 gets a mix of editions.
+  P5 at S4 gets a mix of editions.
+  P0 at New gets a mix of editions.
