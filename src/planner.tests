@@ -2,9 +2,9 @@ import random
 import ./district { Class, Edition }
 import ./plan { Source }
 import ./samples {
-  cheapest_by_brute_force, deliver, good_plan, least_without_shipping, random_district,
-  random_valid_plan, settled_district, two_schools, with_more_students, with_trip_charge,
-  with_trip_charges,
+  among_settled, without_settled, cheapest_by_brute_force, deliver, good_plan,
+  least_without_shipping, random_district, random_valid_plan, settled_district, two_schools,
+  with_more_students, with_trip_charge, with_trip_charges,
 }
 import ./second_solver { best_score, best_score_with_trips }
 
@@ -248,6 +248,73 @@ test "with trips, a small district gets the cheapest plan, and moves the fewest 
   moved = answer.deliveries.sum(each => if is_at_home(district, each) { 0 } else { each.copies })
   expect answer.is_cheapest
   expect (plan.cost(district, answer.deliveries).total(), moved) == best_score_with_trips(district)
+}
+
+test "it costs no more than the cheapest plan that leaves the settled schools alone" (
+  seed: u32,
+  schools: SchoolCount,
+  classes: EightClasses,
+  has_trips: Bool,
+) {
+  set_time_limit(120s)
+  plain = random_district(seed, schools, classes)
+  few = if has_trips { with_trip_charges(plain, seed) } else { plain }
+  district = among_settled(few, seed, 10)
+  expect plan.cost(district, make_plan(district, [], 1).deliveries).total()
+    <= best_score_with_trips(without_settled(few)).0
+}
+
+type Neighbor = store | school_with_spares | school_that_can_switch
+type PairCount = Int where 1 <= it <= 6
+
+// Each of several schools has a new class, and a neighbor who can send it a set for 10 cents a
+// copy. Any other parcel costs at least as much, and a book $38 or more. Where several neighbors
+// would have to switch editions, the best plan isn't promised.
+test "several short schools get their neighbors' books, and unsettle nobody else" (
+  seed: u32,
+  count: PairCount,
+  neighbor: Neighbor,
+  has_trips: Bool,
+) {
+  set_time_limit(120s)
+  pairs = if neighbor is :school_that_can_switch { 1 } else { count }
+  var rng = random.new(seed), classes = List<Class>(), stock = List<List<Size>>(), most = 0
+  for pair in 0..pairs {
+    (students, spare) = (18 + rng.below(17), 1 + rng.below(2))
+    var shelves = List.filled(3, Size(0))
+    shelves[spare] = students
+    new = Class { name: "new", school: 2 * pair, students, accepts: [0, 1, 2] }
+    theirs = Class { ..new, school: 2 * pair + 1 }
+    if neighbor is not :store { shelves[0] = students }
+    classes.append(match neighbor {
+      :store => [new]
+      :school_with_spares => [new, Class { ..theirs, accepts: [0] }]
+      :school_that_can_switch => [Class { ..new, accepts: [0] }, theirs]
+    })
+
+    stock.append([[0, 0, 0], shelves])
+    most += 10 * students + if has_trips { 100 } else { 0 }
+  }
+
+  sample = among_settled(
+    District {
+      schools: List.filled(2 * pairs, "school"),
+      editions: [3800, 6150, 9400].map(price => Edition { name: "edition", price }),
+      classes,
+      owned: stock,
+      usable: stock,
+      transfer_prices: List.filled_by(2 * pairs, one => {
+        List.filled_by(2 * pairs, other => Size(if one / 2 == other / 2 { 0 } else { 50 }))
+      }),
+    },
+    seed,
+    30,
+  )
+
+  transfer_prices = sample.transfer_prices.map(row => row.map(price => Size(price + 10)))
+  plain = District { ..sample, transfer_prices }
+  district = if has_trips { with_trip_charge(plain, 100) } else { plain }
+  expect plan.cost(district, make_plan(district, [], 1).deliveries).total() <= most
 }
 
 // A trip costs up to the highest price too. Most of the larger districts' schools have no students.

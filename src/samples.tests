@@ -179,6 +179,79 @@ pub fn settled_district(
   }
 }
 
+// Scatters the schools of `few`, in order, among `count` more that have just the books for their
+// six classes. `few` has three editions, and its prices and charges stay as they are.
+pub fn among_settled(few: District, seed: u32, count: Size) -> District {
+  var rng = random.stream(seed, 3), places = List<Size>()
+  total = few.schools.size + count
+  for _ in few.schools { places.push(rng.below(count + 1)) }
+  places.sort()
+  for at, edit place in places { place += at }
+
+  var classes = few.classes.map(class => Class { ..class, school: places[class.school] })
+  var stock = List.filled(total, List.filled(3, Size(0)))
+  for school in 0..total {
+    if places.find(school) is some(at) {
+      stock[school] = few.usable[at]
+      continue
+    }
+
+    for at in 0..6 {
+      students = 18 + rng.below(17)
+      stock[school][at % 3] += students
+      classes.push(Class { name: "class {at}", school, students, accepts: [0, 1, 2] })
+    }
+  }
+
+  District {
+    schools: List.filled_by(total, school => "school {school}"),
+    editions: few.editions,
+    classes,
+    owned: stock,
+    usable: stock,
+    transfer_prices: spread_out(few.transfer_prices, places, total, edit rng),
+    trip_charges: few.trip_charges.map(charges => spread_out(charges, places, total, edit rng)),
+  }
+}
+
+// Moves each row and column to its place, and makes up the rest, up to a little over the highest.
+fn spread_out(
+  prices: [List<Size>],
+  places: [Size],
+  total: Size,
+  edit rng: random.Rng,
+) -> List<List<Size>> {
+  most = (prices.flat_map(row => copy row).max() else 0) + 2
+  var all = List.filled_by(total, _ => List.filled_by(total, _ => Size(1 + rng.below(most))))
+  for one, row in prices {
+    for other, price in row { all[places[one]][places[other]] = price }
+  }
+
+  all
+}
+
+// The schools that have classes and can supply themselves lose both their classes and their books.
+pub fn without_settled(district: District) -> District {
+  var classes = district.classes, stock = district.usable
+  for school, edit shelves in stock {
+    own = classes.filter(class => class.school == school)
+    if own.is_empty() or not can_supply(own, shelves) { continue }
+    classes.retain(class => class.school != school)
+    shelves.fill(0)
+  }
+
+  District { ..district, classes, usable: stock }
+}
+
+fn can_supply(classes: [Class], stock: [Size]) -> Bool {
+  class = classes.first() else return true
+  class.accepts.any(edition => {
+    var left = copy stock
+    left[edition] = Size.of(left[edition] - class.students) else return false
+    can_supply(classes[1..], left)
+  })
+}
+
 // Anything from no class to nearly every class grows a little.
 pub fn with_more_students(district: District, seed: u32) -> District {
   var rng = random.new(seed), classes = district.classes
