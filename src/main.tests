@@ -93,6 +93,11 @@ test "a teacher's classes get one edition, even if that takes more shipping or b
   expect_report(each("teacher_by_shipping", "teacher_by_buying", "teacher_with_trips"), 100)
 }
 
+test "a teacher gets the spare books from next door, and nothing else is sent" {
+  set_time_limit(120s)
+  expect_report("teacher_among_settled", 100)
+}
+
 test "other classes make room for a teacher's" { expect_report("teacher_for_free", each(0, 100)) }
 
 test "teachers with one class each are planned as ever, whatever their names" {

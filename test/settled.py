@@ -4,7 +4,7 @@ import random
 import sys
 
 sys.dont_write_bytecode = True
-from audit import EDITIONS, check, make_district, with_trips
+from audit import EDITIONS, audit, check, make_district, run, with_trips
 
 
 def settled(district):
@@ -51,7 +51,17 @@ def check_new_class():
         assert check(with_trips(district), "--effort", effort)[0] <= 3822
 
 
+def check_only_teacher():
+    new = school("New", 41.01, -94, [("2011", 25), ("2016", 24)], [25, 25])
+    for class_ in new["classes"]:
+        class_["teacher"] = "Evans"
+    district = exact_fits(60, new, school("Store", 41.02, -94, [("2022", 50)], []))
+    report = run(district)
+    assert audit(district, report)[0] <= 2450 and "Evans at New" not in report
+
+
 check_new_class()
+check_only_teacher()
 for school_count, class_count, freight in (40, 12, (0, 0)), (1000, 8, (0.40, 0.12)):
     district = settled(make_district(1, school_count, 1, freight, (class_count, class_count)))
     check(district, "--effort", "0")
