@@ -1,10 +1,12 @@
+import ./bundles { Merger }
 import ./district { Class, Edition }
 import ./planner { make_plan }
 import ./samples {
-  deliver, least_without_shipping, random_district, random_valid_plan, settled_district,
-  two_schools, with_more_students, with_teachers, with_trip_charge, with_trip_charges,
+  among_settled, without_settled, deliver, least_without_shipping, random_district,
+  random_valid_plan, settled_district, two_schools, with_more_students, with_teachers,
+  with_trip_charge, with_trip_charges,
 }
-import ./second_solver { best_score_together, joinable_teachers }
+import ./second_solver { best_score_together, best_score_with_trips, joinable_teachers }
 
 fn cost_of(district: District, deliveries: [Delivery]) -> Int {
   plan.cost(district, deliveries).total()
@@ -119,6 +121,32 @@ test "a small district gets the cheapest plan that keeps classes together, if th
   } else {
     expect split != []
   }
+}
+
+test "settled schools split no teacher, and add nothing to the cost of keeping them together" (
+  seed: u32,
+  schools: SchoolCount,
+  classes: ClassCount,
+  has_trips: Bool,
+) {
+  set_time_limit(120s)
+  sample = random_district(seed, schools, classes)
+
+  // As in a real district, books cost more than freight.
+  editions = sample.editions.map(edition => Edition { ..edition, price: 20 + 5 * edition.price })
+  plain = with_teachers(District { ..sample, editions }, seed)
+  few = if has_trips { with_trip_charges(plain, seed) } else { plain }
+  district = among_settled(few, seed, 20)
+  (alone_cents, alone_copies) = least_without_shipping(few)
+  by_copy = make_plan(District { ..district, trip_charges: none }, [], 1).deliveries
+  most = if has_trips { min(alone_cents, cost_of(district, by_copy)) } else { alone_cents }
+
+  best = best_score_with_trips(without_settled(Merger(few, teachers.leaders(few)).merged))
+  if best.0 > most or (alone_copies == 0 and best.1 > 0) { return }
+  deliveries = if has_trips { make_plan(district, [], 1).deliveries } else { by_copy }
+  joinable = joinable_teachers(district)
+  expect teachers.split_by(district, deliveries).filter(first => joinable.has(first)) == []
+  expect cost_of(district, deliveries) <= best.0
 }
 
 type SomeSchools = Int where 1 <= it <= 10
