@@ -1,7 +1,7 @@
 # Notes
 
 ## Open questions
-- Should keeping a teacher's classes together outrank rules 5, 7, 8 and 11? The ticket on teachers asks for it "even if that takes more shipping or buying", but doesn't lift those rules, so they win. A teacher is then left with two editions where one would cost more than a valid old plan or than going without shipping. In particular, a district that has carried out an earlier plan can supply itself, so it only gets the changes that move no books.
+None.
 
 ## Rules that must always hold
 1. Every class gets a copy for each of its students.
@@ -16,7 +16,7 @@
 10. The district never pays more for a trip and its freight than for buying the books that it carries.
 11. The plan never costs more than the one made at the same effort without trip charges, once that one's trips are paid.
 12. The report names every teacher who gets more than one edition, and nobody else.
-13. A file that names no teacher gets exactly the report that it got before teachers could be named, and takes no longer.
+13. Where no teacher is named, the plan costs no more than the cheapest in which the schools that have classes and can supply themselves neither send nor receive. That's promised at the usual effort, where at most 4 other schools remain, with 8 classes in all, there are at most three editions, and no school has more than 12 classes with a choice.
 
 Every cost in these rules includes the plan's trips. A valid plan, or a way of going without shipping, needn't keep a teacher's classes together. Rules 7 and 8 hold at every effort and for any number of schools, so long as no school has more than 12 classes that accept more than one edition.
 

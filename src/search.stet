@@ -8,6 +8,7 @@ import ./district { District }
 import ./draft { Draft }
 import ./exhaustive
 import ./plan { Delivery }
+import ./remainders
 import ./rerouting
 import ./routing { Outline }
 import ./rules
@@ -43,7 +44,8 @@ pub fn editions_of(district: District, deliveries: [Delivery]) -> List<Size> {
   })
 }
 
-// The plan is no worse than `start`, or than `alone_editions` without shipping.
+// The plan is no worse than `start`, than `alone_editions` without shipping, or than the best
+// that's found for leaving the settled schools alone.
 pub fn run(
   district: District,
   start: Outline,
@@ -54,17 +56,61 @@ pub fn run(
   claim if result.least_cost is some(least) { rules.no_plan_costs_less(district, least) }
   claim if district.trip_charges is none { result.deliveries == result.by_copy }
 
+  run_with(
+    district,
+    start,
+    find_fallbacks(district, alone_editions, effort),
+    effort,
+    should_confirm,
+  )
+}
+
+// Plans that the search has to match. The annealing doesn't start from them, since it starts too
+// hot to keep an exact fit.
+data Fallbacks { by_copy: List<List<Size>>, with_trips: List<Outline> }
+
+// At first there's just going without shipping.
+fn Fallbacks.new(alone_editions: [Size]) -> Fallbacks {
+  Fallbacks { by_copy: [alone_editions], with_trips: [routing.outline_of(alone_editions, [])] }
+}
+
+// Adds a plan for each remainder. At the usual effort, a small one is sure to get its cheapest. Any
+// other only gets a tenth of the effort, and none if it's most of the district, so it adds little
+// time.
+fn find_fallbacks(district: District, alone_editions: [Size], effort: Effort) -> Fallbacks {
+  var fallbacks = Fallbacks(alone_editions)
+  for remainder in remainders.all_of(district, alone_editions) {
+    rest = remainder.district
+    is_small = rest.schools.size <= 4 and rest.classes.size <= 8
+    if not is_small and 2 * rest.classes.size > district.classes.size { continue }
+
+    (start, share) = (remainder.start(), if is_small { effort } else { effort.ceil_div(10) })
+    found = run_with(rest, start, Fallbacks(start.editions), share, should_confirm: false)
+    fallbacks.by_copy.push(remainder.put_back(start_from(rest, found.by_copy)).editions)
+    fallbacks.with_trips.push(remainder.put_back(start_from(rest, found.deliveries)))
+  }
+
+  fallbacks
+}
+
+fn run_with(
+  district: District,
+  start: Outline,
+  fallbacks: Fallbacks,
+  effort: Effort,
+  should_confirm: Bool,
+) -> Found {
+  claim if result.least_cost is some(least) { rules.no_plan_costs_less(district, least) }
+  claim if district.trip_charges is none { result.deliveries == result.by_copy }
+
   // A draft knows nothing of trips.
-  var drafted = best_draft(district, start.editions, alone_editions, effort)
+  var drafted = best_draft(district, start.editions, fallbacks.by_copy, effort)
   var is_finished = exhaustive.improve(edit drafted, exhaustive_budget / 100 * effort)
   by_copy = drafted.deliveries()
   var deliveries = by_copy, searched: Cases? = none
   if district.trip_charges is not none {
-    starts = [
-      routing.outline_of(drafted.all(), trips.needed(district, by_copy)),
-      start,
-      routing.outline_of(alone_editions, []),
-    ]
+    ignoring_trips = routing.outline_of(drafted.all(), trips.needed(district, by_copy))
+    starts = [ignoring_trips, start] + fallbacks.with_trips
     (deliveries, searched) = plan_with_trips(drafted, is_finished, starts, effort)
     is_finished = searched is not none
   }
@@ -139,25 +185,28 @@ fn lightest_of(district: District, outlines: [Outline]) -> Outline {
   (routings.min_by(each => each.weight()) else panic("there's an outline")).outline()
 }
 
-// It's no worse than the editions that the schools would choose alone, with the cheapest shipments
-// for them, which is why the plan can't cost more than going without shipping. The annealing
-// doesn't start from those, since it starts too hot to keep an exact fit.
+// It's no worse than any of the `fallbacks`, with the cheapest shipments for its editions, which is
+// why the plan can't cost more than going without shipping.
 fn best_draft(
   district: District,
   old_editions: [Size],
-  alone_editions: [Size],
+  fallbacks: [List<Size>],
   effort: Effort,
 ) -> Draft {
-  least_alone_weight = Sketch(district, alone_editions).weight()
-  if least_alone_weight == 0 { return draft.of(district, alone_editions) }
+  least_weights = fallbacks.map(editions => Sketch(district, editions).weight())
+  if least_weights.find(0) is some(at) { return draft.of(district, fallbacks[at]) }
 
-  var annealed = first_draft(district, old_editions)
-  annealing.improve(district, edit annealed, annealing_budget(district) / 100 * effort)
-  if annealed.weight() <= least_alone_weight { return annealed }
+  var best = first_draft(district, old_editions)
+  annealing.improve(district, edit best, annealing_budget(district) / 100 * effort)
+  for at, editions in fallbacks {
+    if best.weight() <= least_weights[at] { continue }
 
-  // Solving a large draft afresh is far quicker than changing most of its editions.
-  settled = draft.of(district, alone_editions)
-  if settled.weight() < annealed.weight() { settled } else { annealed }
+    // Solving a large draft afresh is far quicker than changing most of its editions.
+    fallback = draft.of(district, editions)
+    if fallback.weight() < best.weight() { best = fallback }
+  }
+
+  best
 }
 
 // It's no worse than the old plan's editions with the cheapest shipments for them, which is why the
