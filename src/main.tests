@@ -54,6 +54,14 @@ test "spare and damaged copies don't unsettle a district" {
 
 test "a school with 12 classes to choose for supplies itself" { expect_report("twelve_choices", 0) }
 
+test "a school with 13 classes to choose for doesn't lift the limits on cost" {
+  expect_report(each("thirteen_choices", "thirteen_choices_one_short"), 100)
+}
+
+test "beside such a school, teachers are still joined within those limits" {
+  expect_report("thirteen_choices_free_trade", 100)
+}
+
 test "books stay where they are even if freight is free" { expect_report("free_freight", 0) }
 
 test "a school that could supply itself still trades books if that's cheaper for the district" {
