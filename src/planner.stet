@@ -18,6 +18,10 @@ pub fn make_plan(district: District, old_plan: [Delivery], effort: Effort) -> An
     rules.cost(district, result.deliveries) <= rules.cost(district, old_plan)
   }
 
+  claim any found: List<Size> {
+    rules.is_no_worse_than_without_shipping(district, result.deliveries, found)
+  }
+
   claim if rules.has_no_large_school(district) {
     rules.costs_no_more_than_without_shipping(district, result.deliveries)
   }

@@ -20,6 +20,10 @@ pub fn text(district: District, answer: Answer, old_plan: [Delivery]) -> Text {
     rules.cost(district, answer.deliveries) <= rules.cost(district, old_plan)
   }
 
+  proved require any found: List<Size> {
+    rules.is_no_worse_than_without_shipping(district, answer.deliveries, found)
+  }
+
   proved require if rules.has_no_large_school(district) {
     rules.costs_no_more_than_without_shipping(district, answer.deliveries)
       and if rules.every_school_can_supply_itself(district) {

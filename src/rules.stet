@@ -232,9 +232,33 @@ spec fn travels_from(district: District, delivery: Delivery, source: Source) -> 
 }
 
 // The district can also *go without shipping*. It chooses an edition for each class, and each
-// school buys what it then lacks. Two rules compare a plan with that, where no school is too large.
+// school buys what it then lacks. Two rules compare a plan with that. They count every choice for
+// most schools, but for a large one, only the editions that were `found` for it.
+pub spec fn is_no_worse_than_without_shipping(
+  district: District,
+  plan: [Delivery],
+  found: [Size],
+) -> Bool {
+  is_accepted(district, found) and every choice: List<Size> {
+    if is_counted(district, choice, found) {
+      cost(district, plan) <= cost_without_shipping(district, choice)
+        and if supplies_every_school(district, choice) { sends_and_buys_nothing(district, plan) }
+    }
+  }
+}
+
+pub spec fn is_counted(district: District, choice: [Size], found: [Size]) -> Bool {
+  is_accepted(district, choice) and every at, class in district.classes {
+    if is_large(district, class.school) { found.get(at) == choice[at] }
+  }
+}
+
+pub spec fn is_large(district: District, school: Int) -> Bool {
+  classes_with_a_choice(district, school) > 12
+}
+
 pub spec fn has_no_large_school(district: District) -> Bool {
-  every school in 0..district.schools.size { classes_with_a_choice(district, school) <= 12 }
+  every school in 0..district.schools.size { not is_large(district, school) }
 }
 
 pub spec fn classes_with_a_choice(district: District, school: Int) -> Int {
@@ -291,10 +315,13 @@ pub spec fn lacks_nothing(district: District, choice: [Size], school: Int) -> Bo
   }
 }
 
+pub spec fn supplies_every_school(district: District, choice: [Size]) -> Bool {
+  every school in 0..district.schools.size { lacks_nothing(district, choice, school) }
+}
+
 pub spec fn every_school_can_supply_itself(district: District) -> Bool {
   any choice: List<Size> {
-    is_accepted(district, choice)
-      and every school in 0..district.schools.size { lacks_nothing(district, choice, school) }
+    is_accepted(district, choice) and supplies_every_school(district, choice)
   }
 }
 

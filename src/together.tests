@@ -151,6 +151,38 @@ test "settled schools split no teacher, and add nothing to the cost of keeping t
 
 type SomeSchools = Int where 1 <= it <= 10
 
+type ManyClasses = Int where 13 <= it <= 20
+
+// The large school has all of one edition, and may be short of it. The others cost more, so there's
+// no doubt what's found for it.
+test "a school with over 12 classes with a choice lifts no limit" (
+  seed: u32,
+  schools: SchoolCount,
+  count: ManyClasses,
+  is_short: Bool,
+  has_trips: Bool,
+) {
+  set_time_limit(120s)
+  settled = settled_district(seed, schools + 1, 3, 4)
+  sample = if is_short { with_more_students(settled, seed) } else { settled }
+  editions = sample.editions.sorted_by(edition => edition.price)
+  small = District { ..sample, editions, classes: sample.classes.filter(class => class.school > 0) }
+  added = List.filled(count, Class { name: "added", school: 0, students: 20, accepts: [2, 1, 0] })
+  lacking = if is_short { seed % 3 } else { 0 }
+  var stock = small.usable
+  stock[0] = [20 * count - lacking, 0, 0]
+
+  large = District { ..small, classes: small.classes + added, owned: stock, usable: stock }
+  plain = with_teachers(large, seed)
+  district = if has_trips { with_trip_charges(plain, seed) } else { plain }
+  deliveries = make_plan(district, [], 0).deliveries
+  (cents, copies) = least_without_shipping(small)
+  expect cost_of(district, deliveries) <= cents + lacking * editions[0].price
+  if not is_short {
+    expect copies == 0 and plan.copies_moved(district, deliveries) == 0
+  }
+}
+
 // The planner's own checks cover the other rules.
 test "at any size, it costs no more than the plan that's made without trip charges" (
   seed: u32,

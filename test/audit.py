@@ -186,8 +186,11 @@ def least_purchases(classes, usable):
     return max(shortfall(dict(zip(EDITIONS, worths))) for worths in itertools.product(*options))
 
 
-def least_without_shipping(school, usable):
-    """The least that a school can spend if it buys all that it lacks, and how many copies that's for."""
+def limit_without_shipping(school, usable):
+    """The least that a school can spend if it buys all that it lacks, and how many copies that's for.
+
+    A school with over 12 classes with a choice may be counted at any way, so it's given the dearest.
+    """
     demands = {(0,) * len(EDITIONS)}
     for class_ in school["classes"]:
         sets = [[class_["students"] * (edition == chosen) for edition in EDITIONS] for chosen in class_["accepts"]]
@@ -197,14 +200,12 @@ def least_without_shipping(school, usable):
         lacking = [max(copies - usable[school["name"], edition], 0) for edition, copies in zip(EDITIONS, demand)]
         return sum(map(operator.mul, lacking, EDITIONS.values())), sum(lacking)
 
-    return min(map(bill, demands))
+    is_large = sum(len(set(class_["accepts"])) > 1 for class_ in school["classes"]) > 12
+    return (max if is_large else min)(map(bill, demands))
 
 
 def audit_against_no_shipping(schools, usable, cost, copies_moved):
-    if any(sum(len(set(class_["accepts"])) > 1 for class_ in school["classes"]) > 12 for school in schools):
-        return
-
-    bills = [least_without_shipping(school, usable) for school in schools]
+    bills = [limit_without_shipping(school, usable) for school in schools]
     limit = sum(cents for cents, _ in bills)
     assert cost <= limit, f"the plan costs {cost} cents, and going without shipping only {limit}"
     if not any(copies for _, copies in bills):
