@@ -18,7 +18,7 @@ None.
 12. The report names every teacher who gets more than one edition, and nobody else.
 13. Where no teacher is named, the plan costs no more than the cheapest in which the schools that have classes and can supply themselves neither send nor receive. That's promised at the usual effort, where at most 4 other schools remain, with 8 classes in all, there are at most three editions, and no school has more than 12 classes with a choice.
 
-Every cost in these rules includes the plan's trips. A valid plan, or a way of going without shipping, needn't keep a teacher's classes together. Rules 7 and 8 hold at every effort and for any number of schools, so long as no school has more than 12 classes that accept more than one edition.
+Every cost in these rules includes the plan's trips. A valid plan, or a way of going without shipping, needn't keep a teacher's classes together. Rules 7 and 8 hold at every effort and for any number of schools. In them, a school with more than 12 classes that accept more than one edition counts at the cheapest way of going without shipping that's found for it, which needn't be its best.
 
 ## Other rules
 - old/textbooks.py is a stand-in for the old module, and stays. It counts the usable copies and prices the transfers for both plans, and only its filling of shortages is replaced.
@@ -30,7 +30,7 @@ Every cost in these rules includes the plan's trips. A valid plan, or a way of g
 - With trip charges, a district of at most 4 schools, 8 classes in all and three editions gets the cheapest plan at the usual effort, and is told so. One of 1,000 schools with 8 classes each and three editions takes at most about three times as long as without them.
 - A class may name a `teacher`, which can't be blank. The same name at another school is another teacher, and a class with no `teacher`, or `null`, belongs to nobody.
 - All of a teacher's classes get one edition that each of them accepts, even if that takes more shipping or buying. If they accept none in common, they're planned as though they named no teacher.
-- If the plan that keeps all such teachers' classes together would break rule 5, 7, 8 or 11, the rule wins, and as many are kept together as a search can manage within it. That search takes longer, even beyond the times above. Where rules 7 and 8 don't apply, because a school has over 12 classes with a choice, they split nobody.
+- If the plan that keeps all such teachers' classes together would break rule 5, 7, 8 or 11, the rule wins, and as many are kept together as a search can manage within it. That search takes longer, even beyond the times above.
 - If any teacher has two or more classes, and all of them accept an edition in common, a confirmed plan's line is `No valid plan that keeps teachers' classes together costs less.`, even if a rule has left some of them split.
 - The report ends with a line for each teacher who has more than one edition, in the order of their first classes in the file.
 - A good plan is enough where the best can't be confirmed, so long as it keeps the rules above. The file doesn't name each class's present edition, so if several choices of editions need no shipping, the plan may have any of them.

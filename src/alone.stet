@@ -19,47 +19,45 @@ fn Bill.is_below(self, other: Bill) -> Bool {
   @cents < other.cents or (@cents == other.cents and @copies < other.copies)
 }
 
-// Improves an accepted edition for each class. Returns the district's lowest bill, or none if a
-// school has too many classes to be sure of it.
-pub fn improve(district: District, edit editions: [Size]) -> Bill? {
-  claim if rules.has_no_large_school(district) { result is not none }
-  claim if result is some(bill) {
-    every choice: List<Size> {
-      if rules.is_accepted(district, choice) {
-        bill.cents <= rules.cost_without_shipping(district, choice)
-      }
+// Improves an accepted edition for each class, and returns the district's bill for them. No school
+// could have a lower one, unless it has too many classes to be sure of.
+pub fn improve(district: District, edit editions: [Size]) -> Bill {
+  claim every choice: List<Size> {
+    if rules.is_counted(district, choice, editions) {
+      result.cents <= rules.cost_without_shipping(district, choice)
+        and if rules.supplies_every_school(district, choice) { result.copies == 0 }
     }
   }
 
-  claim if result is some(bill) and rules.every_school_can_supply_itself(district) {
-    bill.copies == 0
-  }
-
-  var total: Bill? = Bill {}
+  var total = Bill {}
   for school in 0..district.schools.size {
-    bill = improve_school(district, school, edit editions)
-    total = if total is some(sum) and bill is some(added) { sum.plus(added) } else { none }
+    total = total.plus(improve_school(district, school, edit editions))
   }
 
   total
 }
 
-fn improve_school(district: District, school: Size, edit editions: [Size]) -> Bill? {
-  claim if rules.classes_with_a_choice(district, school) <= 12 { result is not none }
+pub fn is_accepted(district: District, editions: [Size]) -> Bool {
+  claim result == rules.is_accepted(district, editions)
+
+  editions.size == district.classes.size
+    and every at, class in district.classes { class.accepts.has(editions[at]) }
+}
+
+fn improve_school(district: District, school: Size, edit editions: [Size]) -> Bill {
   claim every choice: List<Size> {
-    if result is some(bill) and rules.is_accepted(district, choice) {
-      bill.cents <= rules.cost_alone(district, choice, school)
-        and if rules.lacks_nothing(district, choice, school) { bill.copies == 0 }
+    if rules.is_counted(district, choice, editions) {
+      result.cents <= rules.cost_alone(district, choice, school)
+        and if rules.lacks_nothing(district, choice, school) { result.copies == 0 }
     }
   }
 
   (open, stock) = open_classes_and_stock(district, school)
-  if open.size > most_in_group {
-    improve_large_school(district, open, stock, edit editions)
-    return none
-  }
+  if open.size <= most_in_group { return improve_group(district, open, stock, edit editions) }
 
-  improve_group(district, open, stock, edit editions)
+  // Once its editions are found, it's billed as though none of its classes had a choice.
+  improve_large_school(district, open, stock, edit editions)
+  improve_group(district, [], left_after(district, open, stock, editions), edit editions)
 }
 
 // A school's classes that have a choice, and the copies of each edition that its other classes

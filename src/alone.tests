@@ -46,13 +46,14 @@ test "it finds an exact fit among 40 editions" {
   expect bill_for(district, editions) == (0, 0)
 }
 
-test "a larger school gets editions that are no worse, but no lowest bill is promised" (
+test "a larger school gets editions that are no worse, and the bill that they come to" (
   seed: u32,
   choices: ManyChoices,
 ) {
   set_time_limit(120s)
   district = with_more_students(settled_district(seed, 1, 3, choices), seed)
   var editions = first_editions(district)
-  expect improve(district, edit editions) is none
+  Bill { cents, copies } = improve(district, edit editions)
+  expect bill_for(district, editions) == (cents, copies)
   expect bill_for(district, editions) <= bill_for(district, first_editions(district))
 }

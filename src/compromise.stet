@@ -21,16 +21,17 @@ type Compromise {
   best: List<Delivery>,  // always within the limit
 }
 
-// The limit has to allow any plan that's no worse than both `start` and going without shipping.
+// The limit has to allow any plan that's no worse than both `start` and `alone_editions` without
+// shipping.
 pub fn find(
   district: District,
   leaders: [Size],
   limit: Limit,
   start: Outline,
+  alone_editions: [Size],
   effort: Effort,
 ) -> List<Delivery> {
-  apart =
-    search.run_merged(district, teachers.only(leaders, []), start, effort, should_confirm: false)
+  apart = search.run(district, start, alone_editions, effort, should_confirm: false)
   var compromise = Compromise {
     district,
     leaders,

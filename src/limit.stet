@@ -3,16 +3,16 @@ import ./alone { Bill }
 import ./district { District }
 import ./plan { Delivery }
 
-pub type Limit { cents: Int?, pub readonly may_move_books: Bool }
+pub type Limit { cents: Int, pub readonly may_move_books: Bool }
 
 // A plan may cost no more than any of its `rivals`, or than going without shipping.
-pub fn Limit.new(district: District, rivals: [List<Delivery>], alone_bill: Bill?) -> Limit {
-  var costs = rivals.map(rival => plan.cost(district, rival).total())
-  if alone_bill is some(bill) { costs.push(bill.cents) }
-  Limit { cents: costs.min(), may_move_books: alone_bill?.copies != 0 }
+pub fn Limit.new(district: District, rivals: [List<Delivery>], alone_bill: Bill) -> Limit {
+  var cents: Int = alone_bill.cents
+  for rival in rivals { cents = min(cents, plan.cost(district, rival).total()) }
+  Limit { cents, may_move_books: alone_bill.copies > 0 }
 }
 
 pub fn Limit.allows(self, district: District, deliveries: [Delivery]) -> Bool {
-  if @cents is some(most) and plan.cost(district, deliveries).total() > most { return false }
+  if plan.cost(district, deliveries).total() > @cents { return false }
   @may_move_books or plan.copies_moved(district, deliveries) == 0
 }

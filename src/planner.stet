@@ -22,14 +22,6 @@ pub fn make_plan(district: District, old_plan: [Delivery], effort: Effort) -> An
     rules.is_no_worse_than_without_shipping(district, result.deliveries, found)
   }
 
-  claim if rules.has_no_large_school(district) {
-    rules.costs_no_more_than_without_shipping(district, result.deliveries)
-  }
-
-  claim if rules.has_no_large_school(district) and rules.every_school_can_supply_itself(district) {
-    rules.sends_and_buys_nothing(district, result.deliveries)
-  }
-
   claim if district.trip_charges is not none { rules.every_trip_pays(district, result.deliveries) }
 
   // Planning for trips never loses to ignoring them.
@@ -73,14 +65,16 @@ pub fn make_plan(district: District, old_plan: [Delivery], effort: Effort) -> An
     }
   }
 
-  if alone_bill is some(bill) {
-    if cost > bill.cents {
-      panic("the search's plan costs more than going without shipping")
-    }
+  if not alone.is_accepted(district, alone_editions) {
+    panic("a school that goes without shipping has an edition that isn't accepted")
+  }
 
-    if bill.copies == 0 and not plan.sends_and_buys_nothing(district, found.deliveries) {
-      panic("the search moved books, though every school can supply itself")
-    }
+  if cost > alone_bill.cents {
+    panic("the search's plan costs more than going without shipping")
+  }
+
+  if alone_bill.copies == 0 and not plan.sends_and_buys_nothing(district, found.deliveries) {
+    panic("the search moved books, though every school can supply itself")
   }
 
   // No price is negative, so it doesn't matter whether the search finished.

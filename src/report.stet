@@ -24,13 +24,6 @@ pub fn text(district: District, answer: Answer, old_plan: [Delivery]) -> Text {
     rules.is_no_worse_than_without_shipping(district, answer.deliveries, found)
   }
 
-  proved require if rules.has_no_large_school(district) {
-    rules.costs_no_more_than_without_shipping(district, answer.deliveries)
-      and if rules.every_school_can_supply_itself(district) {
-        rules.sends_and_buys_nothing(district, answer.deliveries)
-      }
-  }
-
   proved require if district.trip_charges is not none {
     rules.every_trip_pays(district, answer.deliveries)
   }

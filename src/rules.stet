@@ -257,10 +257,6 @@ pub spec fn is_large(district: District, school: Int) -> Bool {
   classes_with_a_choice(district, school) > 12
 }
 
-pub spec fn has_no_large_school(district: District) -> Bool {
-  every school in 0..district.schools.size { not is_large(district, school) }
-}
-
 pub spec fn classes_with_a_choice(district: District, school: Int) -> Int {
   district.classes.count(class => class.school == school and class.accepts.size > 1)
 }
@@ -301,14 +297,6 @@ pub spec fn cost_without_shipping(district: District, choice: [Size]) -> Int {
   range_list(0, district.schools.size).sum(school => cost_alone(district, choice, school))
 }
 
-pub spec fn costs_no_more_than_without_shipping(district: District, plan: [Delivery]) -> Bool {
-  every choice: List<Size> {
-    if is_accepted(district, choice) {
-      cost(district, plan) <= cost_without_shipping(district, choice)
-    }
-  }
-}
-
 pub spec fn lacks_nothing(district: District, choice: [Size], school: Int) -> Bool {
   every edition in 0..district.editions.size {
     copies_lacking(district, choice, school, edition) == 0
@@ -317,12 +305,6 @@ pub spec fn lacks_nothing(district: District, choice: [Size], school: Int) -> Bo
 
 pub spec fn supplies_every_school(district: District, choice: [Size]) -> Bool {
   every school in 0..district.schools.size { lacks_nothing(district, choice, school) }
-}
-
-pub spec fn every_school_can_supply_itself(district: District) -> Bool {
-  any choice: List<Size> {
-    is_accepted(district, choice) and supplies_every_school(district, choice)
-  }
 }
 
 pub spec fn sends_and_buys_nothing(district: District, plan: [Delivery]) -> Bool {

@@ -10,10 +10,9 @@ import ./rules
 import ./search { Effort, Found }
 import ./teachers
 
-spec fn is_worse_than_alone(district: District, plan: [Delivery], alone_bill: Bill?) -> Bool {
-  alone_bill is some(bill)
-    and (rules.cost(district, plan) > bill.cents
-      or (bill.copies == 0 and not rules.sends_and_buys_nothing(district, plan)))
+spec fn is_worse_than_alone(district: District, plan: [Delivery], alone_bill: Bill) -> Bool {
+  rules.cost(district, plan) > alone_bill.cents
+    or (alone_bill.copies == 0 and not rules.sends_and_buys_nothing(district, plan))
 }
 
 // `start` is the old plan's outline, and `alone_editions` are the ones that come to `alone_bill`.
@@ -22,7 +21,7 @@ pub fn run(
   old_plan: [Delivery],
   start: Outline,
   alone_editions: [Size],
-  alone_bill: Bill?,
+  alone_bill: Bill,
   effort: Effort,
 ) -> Found {
   proved require rules.fits(district, old_plan)
@@ -50,15 +49,17 @@ pub fn run(
   if plan.faults(district, old_plan).is_empty() { rivals.push(old_plan) }
 
   if district.trip_charges is none {
-    deliveries = within(district, leaders, joined.deliveries, rivals, alone_bill, effort)
+    deliveries =
+      within(district, leaders, joined.deliveries, rivals, alone_editions, alone_bill, effort)
     return Found { ..joined, deliveries, by_copy: deliveries }
   }
 
   // The plan that the same district would get without trip charges is a rival too.
   plain = District { ..district, trip_charges: none }
-  by_copy = within(plain, leaders, joined.by_copy, rivals, alone_bill, effort)
+  by_copy = within(plain, leaders, joined.by_copy, rivals, alone_editions, alone_bill, effort)
   rivals.push(by_copy)
-  deliveries = within(district, leaders, joined.deliveries, rivals, alone_bill, effort)
+  deliveries =
+    within(district, leaders, joined.deliveries, rivals, alone_editions, alone_bill, effort)
   Found { ..joined, deliveries, by_copy }
 }
 
@@ -68,7 +69,8 @@ fn within(
   leaders: [Size],
   joined: [Delivery],
   rivals: [List<Delivery>],
-  alone_bill: Bill?,
+  alone_editions: [Size],
+  alone_bill: Bill,
   effort: Effort,
 ) -> List<Delivery> {
   claim result == joined
@@ -79,5 +81,12 @@ fn within(
   if limit.allows(district, joined) { return joined }
 
   cheapest = rivals.min_by(rival => plan.cost(district, rival).total()) else joined
-  compromise.find(district, leaders, limit, search.start_from(district, cheapest), effort)
+  compromise.find(
+    district,
+    leaders,
+    limit,
+    search.start_from(district, cheapest),
+    alone_editions,
+    effort,
+  )
 }

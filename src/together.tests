@@ -75,8 +75,8 @@ test "a teacher is split if the plan that's made without trip charges would cost
   expect outcome(with_trip_charge(district, 2500), old_plan) == (2700, true)
 }
 
-test "going without shipping sets no limit where a school has over 12 classes with a choice" {
-  (count, expected) = each((10, (0, true)), (11, (1200, false)))
+test "going without shipping is a limit even where the teacher's school has over 12 classes with a choice" {
+  count = each(10, 11)
   others = List.filled(count, Class { name: "other", school: 0, students: 1, accepts: [2, 3] })
   stock: List<List<Size>> = [[10, 8, 11, 0], [8, 0, 0, 0]]
   sample = evans([0, 0], [0, 0])
@@ -88,7 +88,7 @@ test "going without shipping sets no limit where a school has over 12 classes wi
     usable: stock,
   }
 
-  expect outcome(district, []) == expected
+  expect outcome(district, []) == (0, true)
 }
 
 type SchoolCount = Int where 1 <= it <= 4
