@@ -106,6 +106,11 @@ test "a teacher gets the spare books from next door, and nothing else is sent" {
   expect_report("teacher_among_settled", 100)
 }
 
+test "one teacher who can't be kept together gets nobody else split" {
+  set_time_limit(120s)
+  expect_report("one_teacher_too_dear", 100)
+}
+
 test "other classes make room for a teacher's" { expect_report("teacher_for_free", each(0, 100)) }
 
 test "teachers with one class each are planned as ever, whatever their names" {

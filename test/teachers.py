@@ -7,7 +7,7 @@ import sys
 import time
 
 sys.dont_write_bytecode = True
-from audit import audit, by_teacher, common_editions, is_split, make_district, run, tables_of, with_teachers, with_trips
+from audit import audit, by_teacher, common_editions, is_split, make_district, number, run, tables_of, with_teachers, with_trips
 
 CONFIRMED = "\nNo valid plan that keeps teachers' classes together costs less.\n"
 
@@ -39,11 +39,45 @@ def check_size(school_count, *options):
         assert 0 < check(plentiful, *options)[1] < 0.4
 
 
+def split_teachers(report):
+    return [line.removesuffix(" has more than one edition.") for line in report.splitlines() if "than one" in line]
+
+
+def check_one_too_dear():
+    """Keeping Evans at S42 together takes $2,256 of books, under a limit of $1,537.50."""
+    shelves = [({"A": 25, "B": 25}, ["AB", "AB"])] * 40
+    shelves += [({}, ["D"]), ({"D": 24, "B": 1}, []), ({"A": 25, "B": 25, "C": 26}, ["AC", "BC"])]
+    schools = [
+        {
+            "name": f"S{at}",
+            "latitude": 41 + at / 50,
+            "longitude": -94,
+            "books": [{"edition": edition, "copies": copies} for edition, copies in books.items()],
+            "classes": [
+                {"name": f"P{room}", "teacher": "Evans", "students": 25, "accepts": list(accepts)}
+                for room, accepts in enumerate(classes)
+            ],
+        }
+        for at, (books, classes) in enumerate(shelves)
+    ]
+    editions = [{"name": name, "price": price} for name, price in zip("ABCD", (38, 61.5, 94, 61.5))]
+    report = run({"editions": editions, "freight": {"per_copy": 0.4, "per_copy_mile": 0.12}, "schools": schools})
+    assert split_teachers(report) == ["Evans at S42"], split_teachers(report)
+    assert number(tables_of(report)["Costs"][0][-1]) <= 64518
+
+
+def check_five_schools():
+    report, _ = check(with_trips(with_teachers(make_district(149, 5, 1.02, (0, 0), (2, 6)), 149)))
+    assert len(split_teachers(report)) == 1, split_teachers(report)
+
+
 def main():
     if len(sys.argv) > 1:
         check_size(int(sys.argv[1]), *sys.argv[2:])
         return
 
+    check_one_too_dear()
+    check_five_schools()
     check_size(15, "--effort", "20")
     check_size(150, "--effort", "0")
 
