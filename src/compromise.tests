@@ -1,10 +1,11 @@
+import random
 import ./alone
 import ./bundles { Merger }
-import ./district { Class }
+import ./district { Class, Edition }
 import ./planner { make_plan }
 import ./samples {
-  least_without_shipping, random_district, settled_district, with_trip_charge, two_schools,
-  with_teachers, with_trip_charges,
+  least_cost, with_more_students, least_without_shipping, random_district, settled_district,
+  with_trip_charge, two_schools, with_teachers, with_trip_charges,
 }
 import ./second_solver { best_score_together, joinable_teachers }
 
@@ -126,4 +127,107 @@ test "what room there is goes to the teachers who need the least" {
   found = find(district, teachers.leaders(district), limit, start, start.editions, 1)
   expect teachers.split_by(district, found).map(class => sizes[class / 2]) == [9, 12, 7, 11, 8, 10]
   expect plan.cost(district, found).total() == least + 1500
+}
+
+// The least that it costs for each class to have this edition, by the library's solver, and whether
+// every school has the books already.
+fn outcome_of(district: District, editions: [Size]) -> (Int, Bool) {
+  var demand = List.filled(district.editions.size, List.filled(district.schools.size, 0))
+  for at, class in district.classes { demand[editions[at]][class.school] += class.students }
+  var cents = 0, is_at_hand = true
+  for edition, wanted in demand {
+    cents += least_cost(district, edition, wanted)
+    for school, copies in wanted {
+      if copies > district.usable[school][edition] { is_at_hand = false }
+    }
+  }
+
+  (cents, is_at_hand)
+}
+
+type ManySchools = Int where 1 <= it <= 20
+type ChoiceCount = Int where 2 <= it <= 15
+
+test "no teacher is left split who could be joined by changing only their own classes" (
+  seed: u32,
+  schools: ManySchools,
+  choices: ChoiceCount,
+  is_short: Bool,
+) {
+  set_time_limit(120s)
+  settled = settled_district(seed, if choices > 8 { 2 } else { schools }, 3, choices)
+  district = in_pairs(if is_short { with_more_students(settled, seed) } else { settled })
+  var alone_editions = search.editions_of(district, [])
+  bill = alone.improve(district, edit alone_editions)
+
+  deliveries = make_plan(district, [], 0).deliveries
+  (editions, leaders) = (search.editions_of(district, deliveries), teachers.leaders(district))
+  for teacher in teachers.split_leaders(leaders, editions) {
+    own = List.filled_by(leaders.size, class => class).filter(class => leaders[class] == teacher)
+    for edition in 0..3 {
+      if not own.all(class => district.classes[class].accepts.has(edition)) { continue }
+      var joined = copy editions
+      for class in own { joined[class] = edition }
+      (cents, is_at_hand) = outcome_of(district, joined)
+      expect cents > bill.cents or (bill.copies == 0 and not is_at_hand)
+    }
+  }
+}
+
+type PairCount = Int where 1 <= it <= 10
+type DearCount = Int where 1 <= it <= 3
+
+// Each pair of schools can swap books for nothing, which joins both its teachers. Each dear teacher
+// could only be joined by buying a few copies. The first school is a copy short, which sets the
+// limit.
+test "teachers who are too dear to keep together get nobody else split" (
+  seed: u32,
+  pairs: PairCount,
+  dear: DearCount,
+  has_trips: Bool,
+) {
+  set_time_limit(120s)
+  var rng = random.new(seed), stock: List<List<Size>> = [[0, 0, 0]], places: List<Int> = [-1]
+  var classes: List<Class> = [Class { name: "class", school: 0, students: 1, accepts: [2] }]
+  var kinds = List.filled(pairs, false) + List.filled(dear, true), expected = List<Size>()
+  rng.shuffle(edit kinds)
+  for place, is_dear in kinds {
+    (size, swapped) = (Size(21 + rng.below(9)), Size(10 + rng.below(11)))
+    class = Class {
+      name: "class",
+      school: stock.size,
+      students: size,
+      accepts: [0, 1],
+      teacher: "T",
+    }
+
+    if is_dear {
+      expected.push(classes.size)
+      classes.append([Class { ..class, accepts: [0, 2] }, Class { ..class, accepts: [1, 2] }])
+      stock.push([size, 0, 2 * size - 3])
+      places.push(place)
+    } else {
+      other = Class { ..class, school: class.school + 1, students: size + 2 }
+      classes.append([class, Class { ..class, students: swapped }])
+      classes.append([Class { ..other, students: swapped }, other])
+      stock.append([[size, swapped, 0], [swapped, size + 2, 0]])
+      places.append([place, place])
+    }
+  }
+
+  // A parcel to another place costs more than its books.
+  prices = places.map(one => places.map(other => Size(if one == other { 0 } else { 10_000 })))
+  district = District {
+    schools: List.filled(stock.size, "school"),
+    editions: [3800, 6150, 9400].map(price => Edition { name: "edition", price }),
+    classes,
+    owned: stock,
+    usable: stock,
+    transfer_prices: prices,
+    trip_charges: if has_trips { prices } else { none },
+  }
+
+  deliveries = make_plan(district, [], 2).deliveries
+  expect teachers.split_by(district, deliveries) == expected
+  expect plan.cost(district, deliveries).total() == 9400
 }
