@@ -17,6 +17,7 @@ None.
 11. The plan never costs more than the one made at the same effort without trip charges, once that one's trips are paid.
 12. The report names every teacher who gets more than one edition, and nobody else.
 13. Where no teacher is named, the plan costs no more than the cheapest in which the schools that have classes and can supply themselves neither send nor receive. That's promised at the usual effort, where at most 4 other schools remain, with 8 classes in all, there are at most three editions, and no school has more than 12 classes with a choice.
+14. Without trip charges, and for up to 100 schools, no teacher is left split who could be given one edition, within the limits on cost, by changing only their own classes' editions and working out the shipments and purchases again. That's promised at the usual effort.
 
 Every cost in these rules includes the plan's trips. A valid plan, or a way of going without shipping, needn't keep a teacher's classes together. Rules 7 and 8 hold at every effort and for any number of schools. In them, a school with more than 12 classes that accept more than one edition counts at the cheapest way of going without shipping that's found for it, which needn't be its best.
 

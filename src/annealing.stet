@@ -127,7 +127,7 @@ fn make_move(edit choices: any Choices, move: Move) -> Move {
 }
 
 // The move adds at least this much weight.
-fn least_rise(choices: any Choices, move: Move) -> Int {
+pub fn least_rise(choices: any Choices, move: Move) -> Int {
   match move {
     :change(class, edition) => {
       choices.marginal_weight(class, edition)

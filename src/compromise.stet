@@ -1,4 +1,5 @@
 // Chooses which teachers' classes to keep together, where the rules leave no room for all of them.
+import ./adjusting { Aim }
 import ./district { District }
 import ./limit { Limit }
 import ./plan { Delivery }
@@ -15,45 +16,59 @@ const most_trials = 1 << few_teachers
 type Compromise {
   district: read District,
   leaders: [Size],
-  joinable: List<Size>,
   limit: read Limit,
-  effort: Effort,        // for each trial
+  effort: Effort,        // for most trials
   best: List<Delivery>,  // always within the limit
 }
 
-// The limit has to allow any plan that's no worse than both `start` and `alone_editions` without
-// shipping.
+// `joined` keeps every teacher together, but breaks the limit. The limit has to allow any plan
+// that's no worse than both `start` and `alone_editions` without shipping.
 pub fn find(
   district: District,
   leaders: [Size],
   limit: Limit,
+  joined: [Delivery],
   start: Outline,
   alone_editions: [Size],
   effort: Effort,
 ) -> List<Delivery> {
-  apart = search.run(district, start, alone_editions, effort, should_confirm: false)
+  joinable = teachers.joinable(leaders)
+  (are_few, trial_effort) = (joinable.size <= few_teachers, effort.ceil_div(10))
+
+  // With many teachers, this plan is only a start, so the full effort is saved for a later one.
+  first_effort = if are_few { effort } else { trial_effort }
+  apart = search.run(district, start, alone_editions, first_effort, should_confirm: false)
   var compromise = Compromise {
     district,
     leaders,
-    joinable: teachers.joinable(leaders),
     limit,
-    effort: effort.ceil_div(10),
+    effort: trial_effort,
     best: apart.deliveries,
   }
 
-  if compromise.joinable.size <= few_teachers {
-    compromise.try_every_set()
+  if are_few {
+    compromise.try_every_set(joinable)
   } else {
     compromise.try_easiest_first()
+    compromise.join_one_by_one(compromise.best)
+
+    // With trips, this is usually the plan that ignored them, which has joined many already.
+    _ = compromise.consider(adjusting.run(district, leaders, limit, start, :join))
+    compromise.try_dearest_out(joined, effort)
+    compromise.try_all_but_one(joinable)
   }
 
+  // This has to come last, so that nobody's left split who could be joined by it.
+  compromise.join_one_by_one(compromise.best)
   compromise.best
 }
 
-fn Compromise.try_every_set(edit self) {
+fn Compromise.try_every_set(edit self, joinable: [Size]) {
   var sets: List<List<Size>> = [[]]
-  for teacher in @joinable { sets.append(sets.map(set => set + [teacher])) }
-  for set in sets[1..] { _ = @try_keeping(set, search.start_from(@district, @best)) }
+  for teacher in joinable { sets.append(sets.map(set => set + [teacher])) }
+  for set in sets[1..] {
+    _ = @consider(@trial(set, search.start_from(@district, @best), @effort))
+  }
 }
 
 // Begins with the teachers who cost nothing to keep together. Of the rest, it tries to add ever
@@ -61,7 +76,7 @@ fn Compromise.try_every_set(edit self) {
 fn Compromise.try_easiest_first(edit self) {
   var start = search.start_from(@district, @best)
   misfits = rearranging.improve(@district, @best, edit start.editions)
-  _ = @try_keeping(teachers.unsplit_leaders(@leaders, start.editions), start)
+  _ = @consider(@trial(teachers.unsplit_leaders(@leaders, start.editions), start, @effort))
   if not @limit.may_move_books { return }
 
   var waiting = misfits.sorted_by(misfit => misfit.lacking).map(misfit => misfit.teacher)
@@ -72,16 +87,45 @@ fn Compromise.try_easiest_first(edit self) {
     waiting.retain(teacher => not kept.has(teacher))
     if waiting.is_empty() { return }
 
+    // A teacher who lacks few copies can still be too dear, and mustn't spoil the whole batch.
     batch_size = batch_size.ceil_div(2)
-    is_added = @try_keeping(kept.keys() + waiting.first_items(batch_size), start)
+    found = @trial(kept.keys() + waiting.first_items(batch_size), start, @effort)
+    is_added = @consider(found) or @consider(@adjusted(found, :split))
     if not is_added and batch_size == 1 { _ = waiting.remove(0) }
   }
 }
 
-// Searches for a plan that keeps these teachers together, and returns whether it's the new best.
-fn Compromise.try_keeping(edit self, kept: [Size], start: Outline) -> Bool {
+// Comes from the other end, which is nearer if just a few teachers are too dear.
+fn Compromise.try_dearest_out(edit self, joined: [Delivery], effort: Effort) {
+  start = search.start_from(@district, @adjusted(joined, :split))
+  @join_one_by_one(@trial(teachers.unsplit_leaders(@leaders, start.editions), start, effort))
+}
+
+// Where two are split, one might do, and it may be neither of them.
+fn Compromise.try_all_but_one(edit self, joinable: [Size]) {
+  if @score(@best).0 != 2 or joinable.size > most_trials { return }
+  for left_out in joinable {
+    kept = joinable.filter(teacher => teacher != left_out)
+    _ = @consider(@trial(kept, search.start_from(@district, @best), @effort))
+  }
+}
+
+fn Compromise.join_one_by_one(edit self, deliveries: [Delivery]) {
+  _ = @consider(@adjusted(deliveries, :join))
+}
+
+fn Compromise.adjusted(self, deliveries: [Delivery], aim: Aim) -> List<Delivery> {
+  adjusting.run(@district, @leaders, @limit, search.start_from(@district, deliveries), aim)
+}
+
+// Searches for a plan that keeps these teachers together. It may break the limit.
+fn Compromise.trial(self, kept: [Size], start: Outline, effort: Effort) -> List<Delivery> {
   leaders = teachers.only(@leaders, kept)
-  found = search.run_merged(@district, leaders, start, @effort, should_confirm: false).deliveries
+  search.run_merged(@district, leaders, start, effort, should_confirm: false).deliveries
+}
+
+// Returns whether the plan is the new best.
+fn Compromise.consider(edit self, found: [Delivery]) -> Bool {
   is_better = @limit.allows(@district, found) and @score(found) < @score(@best)
   if is_better { @best = found }
   is_better

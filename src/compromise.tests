@@ -51,7 +51,8 @@ test "a small district splits the fewest teachers, and then costs the least" (
   most = best_score_together(district, []).0 + seed % 30
   limit = Limit(district, [], alone.Bill { cents: most, copies: 1 })
   start = search.start_from(district, [])
-  found = find(district, teachers.leaders(district), limit, start, start.editions, 30)
+  joined = search.run_merged(district, teachers.leaders(district), start, 1).deliveries
+  found = find(district, teachers.leaders(district), limit, joined, start, start.editions, 30)
 
   joinable = joinable_teachers(district)
   var least = (Int.max_value(), 0, 0)
@@ -124,7 +125,8 @@ test "what room there is goes to the teachers who need the least" {
   (district, least) = each((plain, 1100), (with_trip_charge(plain, 500), 6600))
   limit = Limit(district, [], alone.Bill { cents: least + 1500, copies: 1 })
   start = search.start_from(district, [])
-  found = find(district, teachers.leaders(district), limit, start, start.editions, 1)
+  joined = search.run_merged(district, teachers.leaders(district), start, 1).deliveries
+  found = find(district, teachers.leaders(district), limit, joined, start, start.editions, 1)
   expect teachers.split_by(district, found).map(class => sizes[class / 2]) == [9, 12, 7, 11, 8, 10]
   expect plan.cost(district, found).total() == least + 1500
 }

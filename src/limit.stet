@@ -2,6 +2,7 @@
 import ./alone { Bill }
 import ./district { District }
 import ./plan { Delivery }
+import ./supply
 
 pub type Limit { cents: Int, pub readonly may_move_books: Bool }
 
@@ -15,4 +16,9 @@ pub fn Limit.new(district: District, rivals: [List<Delivery>], alone_bill: Bill)
 pub fn Limit.allows(self, district: District, deliveries: [Delivery]) -> Bool {
   if plan.cost(district, deliveries).total() > @cents { return false }
   @may_move_books or plan.copies_moved(district, deliveries) == 0
+}
+
+// The most that a draft or a routing can weigh, and still be allowed.
+pub fn Limit.most_weight(self, district: District) -> Int {
+  if @may_move_books { (@cents + 1) * supply.weight_of_a_cent(district) - 1 } else { 0 }
 }

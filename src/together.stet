@@ -81,12 +81,6 @@ fn within(
   if limit.allows(district, joined) { return joined }
 
   cheapest = rivals.min_by(rival => plan.cost(district, rival).total()) else joined
-  compromise.find(
-    district,
-    leaders,
-    limit,
-    search.start_from(district, cheapest),
-    alone_editions,
-    effort,
-  )
+  start = search.start_from(district, cheapest)
+  compromise.find(district, leaders, limit, joined, start, alone_editions, effort)
 }

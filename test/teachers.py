@@ -66,9 +66,11 @@ def check_one_too_dear():
     assert number(tables_of(report)["Costs"][0][-1]) <= 64518
 
 
-def check_five_schools():
-    report, _ = check(with_trips(with_teachers(make_district(149, 5, 1.02, (0, 0), (2, 6)), 149)))
-    assert len(split_teachers(report)) == 1, split_teachers(report)
+def check_few_schools():
+    """Each of these has over four joinable teachers, and one has to be split."""
+    for seed, school_count in (149, 5), (731, 6):
+        report, _ = check(with_trips(with_teachers(make_district(seed, school_count, 1.02, (0, 0), (2, 6)), seed)))
+        assert len(split_teachers(report)) == 1, split_teachers(report)
 
 
 def main():
@@ -77,7 +79,7 @@ def main():
         return
 
     check_one_too_dear()
-    check_five_schools()
+    check_few_schools()
     check_size(15, "--effort", "20")
     check_size(150, "--effort", "0")
 
