@@ -28,6 +28,11 @@ pub fn run(
   claim if district.trip_charges is none { result.deliveries == result.by_copy }
   claim if result.least_cost is some(least) { rules.is_least_cost(district, least) }
 
+  // Where no book may move, no time is spent on ways of moving them for a teacher.
+  claim if alone_bill.copies == 0 and rules.has_joinable_teacher(district) {
+    search.run never called
+  }
+
   // No joinable teacher is split, unless the plan that was found for keeping them all breaks a
   // rule.
   claim rules.keeps_together(district, result.deliveries)

@@ -6,7 +6,7 @@ import sys
 import time
 
 sys.dont_write_bytecode = True
-from audit import EDITIONS, audit, check, make_district, run, with_trips
+from audit import EDITIONS, audit, check, make_district, run, with_teachers, with_trips
 
 
 def settled(district):
@@ -89,7 +89,16 @@ def check_one_teacher_is_quick():
         assert check_is_as_quick(district, name_evans).endswith("\nEvans at S0 has more than one edition.\n")
 
 
+def check_any_teachers_are_quick():
+    """From a few teachers in the district to several at every school."""
+    for class_count, named in (8, 2), (8, 300), (12, 300):
+        plain = settled(make_district(1, 300, 1, class_counts=(class_count, class_count)))
+        for district in plain, with_trips(plain):
+            check_is_as_quick(district, lambda schools: with_teachers({"schools": schools[:named]}))
+
+
 check_one_teacher_is_quick()
+check_any_teachers_are_quick()
 check_new_class()
 check_only_teacher()
 for school_count, class_count, freight in (40, 12, (0, 0)), (1000, 8, (0.40, 0.12)):
