@@ -31,7 +31,7 @@ Every cost in these rules includes the plan's trips. A valid plan, or a way of g
 - With trip charges, a district of at most 4 schools, 8 classes in all and three editions gets the cheapest plan at the usual effort, and is told so. One of 1,000 schools with 8 classes each and three editions takes at most about three times as long as without them.
 - A class may name a `teacher`, which can't be blank. The same name at another school is another teacher, and a class with no `teacher`, or `null`, belongs to nobody.
 - All of a teacher's classes get one edition that each of them accepts, even if that takes more shipping or buying. If they accept none in common, they're planned as though they named no teacher.
-- If the plan that keeps all such teachers' classes together would break rule 5, 7, 8 or 11, the rule wins, and as many are kept together as a search can manage within it. That search takes longer, even beyond the times above.
+- If the plan that keeps all such teachers' classes together would break rule 5, 7, 8 or 11, the rule wins, and as many are kept together as a search can manage within it. That search takes longer, even beyond the times above. But if every school can supply itself, naming a teacher makes a run take at most four times as long.
 - If any teacher has two or more classes, and all of them accept an edition in common, a confirmed plan's line is `No valid plan that keeps teachers' classes together costs less.`, even if a rule has left some of them split.
 - The report ends with a line for each teacher who has more than one edition, in the order of their first classes in the file.
 - A good plan is enough where the best can't be confirmed, so long as it keeps the rules above. The file doesn't name each class's present edition, so if several choices of editions need no shipping, the plan may have any of them.

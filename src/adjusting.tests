@@ -1,4 +1,5 @@
 import ./alone { Bill }
+import ./limit { Limit }
 import ./district { Class }
 import ./samples { two_schools, with_trip_charge }
 
@@ -23,7 +24,7 @@ test "joining takes the cheapest teachers first, and splitting the dearest" {
   limit = Limit(district, [], Bill { cents: charge + room, copies: 1 })
   editions = List.filled_by(8, class => if class % 2 == 0 { Size(0) } else { second_edition })
   start = Outline { editions, trips: if charge > 0 { [(0, 1)] } else { [] } }
-  found = run(district, teachers.leaders(district), limit, start, aim)
+  found = run(district, teachers.leaders(district), limit.most_weight(district), start, aim)
   split = teachers.split_by(district, found).map(class => sizes[class / 2])
   expect (plan.cost(district, found).total() - charge, split) == expected
 }

@@ -10,8 +10,7 @@ import ./teachers
 
 // A *trial* searches for a plan that keeps one set of teachers together. There are enough of them
 // to try every set of a few teachers.
-const few_teachers = 4
-const most_trials = 1 << few_teachers
+const most_trials = 1 << teachers.few
 
 type Compromise {
   district: read District,
@@ -33,7 +32,7 @@ pub fn find(
   effort: Effort,
 ) -> List<Delivery> {
   joinable = teachers.joinable(leaders)
-  (are_few, trial_effort) = (joinable.size <= few_teachers, effort.ceil_div(10))
+  (are_few, trial_effort) = (joinable.size <= teachers.few, effort.ceil_div(10))
 
   // With many teachers, this plan is only a start, so the full effort is saved for a later one.
   first_effort = if are_few { effort } else { trial_effort }
@@ -53,7 +52,9 @@ pub fn find(
     compromise.join_one_by_one(compromise.best)
 
     // With trips, this is usually the plan that ignored them, which has joined many already.
-    _ = compromise.consider(adjusting.run(district, leaders, limit, start, :join))
+    _ = compromise.consider(
+      adjusting.run(district, leaders, limit.most_weight(district), start, :join)
+    )
     compromise.try_dearest_out(joined, effort)
     compromise.try_all_but_one(joinable)
   }
@@ -64,9 +65,7 @@ pub fn find(
 }
 
 fn Compromise.try_every_set(edit self, joinable: [Size]) {
-  var sets: List<List<Size>> = [[]]
-  for teacher in joinable { sets.append(sets.map(set => set + [teacher])) }
-  for set in sets[1..] {
+  for set in teachers.every_set(joinable)[1..] {
     _ = @consider(@trial(set, search.start_from(@district, @best), @effort))
   }
 }
@@ -77,7 +76,6 @@ fn Compromise.try_easiest_first(edit self) {
   var start = search.start_from(@district, @best)
   misfits = rearranging.improve(@district, @best, edit start.editions)
   _ = @consider(@trial(teachers.unsplit_leaders(@leaders, start.editions), start, @effort))
-  if not @limit.may_move_books { return }
 
   var waiting = misfits.sorted_by(misfit => misfit.lacking).map(misfit => misfit.teacher)
   var batch_size = waiting.size
@@ -115,7 +113,8 @@ fn Compromise.join_one_by_one(edit self, deliveries: [Delivery]) {
 }
 
 fn Compromise.adjusted(self, deliveries: [Delivery], aim: Aim) -> List<Delivery> {
-  adjusting.run(@district, @leaders, @limit, search.start_from(@district, deliveries), aim)
+  start = search.start_from(@district, deliveries)
+  adjusting.run(@district, @leaders, @limit.most_weight(@district), start, aim)
 }
 
 // Searches for a plan that keeps these teachers together. It may break the limit.

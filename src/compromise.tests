@@ -98,6 +98,22 @@ test "where nothing may move, no teacher who's split could have been kept togeth
   }
 }
 
+test "where nothing may move, schools with up to four teachers each split the fewest" (seed: u32) {
+  set_time_limit(120s)
+  district = in_pairs(settled_district(seed, 2, 3, 5))
+  (leaders, joinable) = (teachers.leaders(district), joinable_teachers(district))
+  var fewest = joinable.size
+  for set in 0..1 << joinable.size {
+    kept = joinable.filter(teacher => (set >> (joinable.find(teacher) else 0)) & 1 == 1)
+    if least_without_shipping(Merger(district, teachers.only(leaders, kept)).merged).1 == 0 {
+      fewest = min(fewest, joinable.size - kept.size)
+    }
+  }
+
+  split = teachers.split_by(district, make_plan(district, [], 0).deliveries)
+  expect split.count(first => joinable.has(first)) == fewest
+}
+
 // Every school is a copy short for its second class, and gets it for $1 from the last. Keeping its
 // teacher together takes as many more as that class has students, less one.
 test "what room there is goes to the teachers who need the least" {

@@ -1,10 +1,12 @@
-// Joins the teachers who fit among the books that a plan already leaves at their school. That takes
-// no more shipping or buying, and unlike the annealing, it can't miss an exact fit.
+// Joins the teachers who fit among the books that are at their school, or that a plan leaves there.
+// That takes no more shipping or buying, and unlike the annealing, it can't miss an exact fit.
+import ./adjusting
 import ./alone
 import ./bundles { Merger }
 import ./district { Class, District, Edition }
 import ./plan { Delivery }
-import ./sketch { Sketch }
+import ./routing
+import ./search
 import ./teachers
 
 // A teacher who doesn't fit, and how many copies their school would lack.
@@ -12,19 +14,63 @@ pub data Misfit { teacher: Size, lacking: Int }
 
 // `editions` begin as the plan's. A teacher who's together stays so.
 pub fn improve(district: District, deliveries: [Delivery], edit editions: [Size]) -> List<Misfit> {
-  var by_school = List.filled(district.schools.size, List<Size>()), misfits = List<Misfit>()
-  for at, class in district.classes { by_school[class.school].push(at) }
-  for school, stock in stock_after(district, deliveries) {
-    own = by_school[school]
-    var chosen = own.map(class => editions[class])
-    for misfit in improve_school(school_by_itself(district, own, stock), edit chosen) {
-      misfits.push(Misfit { ..misfit, teacher: own[misfit.teacher] })
-    }
-
-    for at, class in own { editions[class] = chosen[at] }
-  }
+  var misfits = List<Misfit>()
+  each_school(
+    district,
+    stock_after(district, deliveries),
+    edit editions,
+    (school, own, edit chosen) => {
+      for misfit in improve_school(school, edit chosen) {
+        misfits.push(Misfit { ..misfit, teacher: own[misfit.teacher] })
+      }
+    },
+  )
 
   misfits
+}
+
+// Where no book may move, each school is a problem of its own. Every school has to be able to
+// supply `editions` itself, and can supply the result too.
+pub fn at_home(district: District, take editions: List<Size>) -> List<Size> {
+  each_school(district, district.usable, edit editions, (school, _, edit chosen) => {
+    leaders = teachers.leaders(school)
+    joinable = teachers.joinable(leaders)
+    if joinable.size <= teachers.few {
+      try_largest_sets_first(school, leaders, edit chosen)
+    } else {
+      _ = improve_school(school, edit chosen)
+    }
+
+    // A large school's fit can be missed, but not if it only takes one teacher's classes.
+    start = routing.outline_of(chosen, [])
+    joined = adjusting.run(school, leaders, 0, start, :join)
+    chosen = search.editions_of(school, joined)
+  })
+
+  editions
+}
+
+// Passes each school by itself, its classes' positions in the district, and their editions.
+fn each_school(
+  district: District,
+  stock: [List<Size>],
+  edit editions: [Size],
+  improve_one: fn(District, [Size], edit List<Size>),
+) {
+  var by_school = List.filled(district.schools.size, List<Size>())
+  for at, class in district.classes { by_school[class.school].push(at) }
+  for school, own in by_school {
+    var chosen = own.map(class => editions[class])
+    improve_one(school_by_itself(district, own, stock[school]), own, edit chosen)
+    for at, class in own { editions[class] = chosen[at] }
+  }
+}
+
+fn try_largest_sets_first(school: District, leaders: [Size], edit editions: List<Size>) {
+  already = teachers.unsplit_leaders(leaders, editions).size
+  for set in teachers.every_set(teachers.joinable(leaders)).sorted_by(set => -set.size) {
+    if set.size <= already or try_keeping(school, leaders, set, edit editions) == 0 { return }
+  }
 }
 
 fn improve_school(school: District, edit editions: List<Size>) -> List<Misfit> {
@@ -32,18 +78,21 @@ fn improve_school(school: District, edit editions: List<Size>) -> List<Misfit> {
   var misfits = List<Misfit>()
   for teacher in teachers.split_leaders(leaders, editions) {
     kept = teachers.unsplit_leaders(leaders, editions) + [teacher]
-    merger = Merger(school, teachers.only(leaders, kept))
-    var tried = merger.by_bundle(editions)
-    _ = alone.improve(merger.merged, edit tried)
-    lacking = Sketch(merger.merged, tried).weight()
-    if lacking == 0 {
-      editions = merger.by_class(tried)
-    } else {
-      misfits.push(Misfit { teacher, lacking })
-    }
+    lacking = try_keeping(school, leaders, kept, edit editions)
+    if lacking > 0 { misfits.push(Misfit { teacher, lacking }) }
   }
 
   misfits
+}
+
+// Returns how many copies the school would lack with these teachers kept together. If that's none,
+// it changes the editions to do so.
+fn try_keeping(school: District, leaders: [Size], kept: [Size], edit editions: List<Size>) -> Int {
+  merger = Merger(school, teachers.only(leaders, kept))
+  var tried = merger.by_bundle(editions)
+  lacking = alone.improve(merger.merged, edit tried).copies
+  if lacking == 0 { editions = merger.by_class(tried) }
+  lacking
 }
 
 // The usable copies once the plan is carried out, by school and then by edition.
@@ -57,7 +106,7 @@ fn stock_after(district: District, deliveries: [Delivery]) -> List<List<Size>> {
   stock
 }
 
-// Its books are free, so that a sketch weighs just the number of copies that it lacks.
+// Its books are free, so that its lowest bill is the one for the fewest copies.
 fn school_by_itself(district: District, classes: [Size], stock: [Size]) -> District {
   District {
     schools: [""],

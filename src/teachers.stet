@@ -86,6 +86,16 @@ pub fn has_joinable(district: District) -> Bool {
   not joinable(leaders(district)).is_empty()
 }
 
+// With up to this many joinable teachers, there's time to try every set of them.
+pub const few = 4
+
+// The empty set comes first.
+pub fn every_set(teachers: [Size]) -> List<List<Size>> {
+  var sets: List<List<Size>> = [[]]
+  for teacher in teachers { sets.append(sets.map(set => set + [teacher])) }
+  sets
+}
+
 // Only the classes of the `kept` teachers still follow their leaders.
 pub fn only(leaders: [Size], kept: [Size]) -> List<Size> {
   wanted = Set.of(kept)

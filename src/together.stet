@@ -1,19 +1,17 @@
 // Searches for the cheapest plan that keeps each teacher's classes together. The rules on what a
 // plan may cost outrank that, so teachers are split if that plan would break one.
 import ./alone { Bill }
+import ./bundles { Merger }
 import ./compromise
 import ./district { District }
+import ./draft
 import ./limit { Limit }
 import ./plan { Delivery }
+import ./rearranging
 import ./routing { Outline }
 import ./rules
 import ./search { Effort, Found }
 import ./teachers
-
-spec fn is_worse_than_alone(district: District, plan: [Delivery], alone_bill: Bill) -> Bool {
-  rules.cost(district, plan) > alone_bill.cents
-    or (alone_bill.copies == 0 and not rules.sends_and_buys_nothing(district, plan))
-}
 
 // `start` is the old plan's outline, and `alone_editions` are the ones that come to `alone_bill`.
 pub fn run(
@@ -34,12 +32,13 @@ pub fn run(
   }
 
   // No joinable teacher is split, unless the plan that was found for keeping them all breaks a
-  // rule.
+  // rule. Where no book may move, that's because some school would lack copies.
   claim rules.keeps_together(district, result.deliveries)
+    or (alone_bill.copies == 0 and join_at_home returned none)
     or any search.run_merged(_, _, _, _, _) returned joined {
       cost = rules.cost(district, joined.deliveries)
       rules.keeps_together(district, joined.deliveries)
-        and (is_worse_than_alone(district, joined.deliveries, alone_bill)
+        and (cost > alone_bill.cents
           or (rules.is_valid(district, old_plan) and cost > rules.cost(district, old_plan))
           or (district.trip_charges is not none and cost > rules.cost(district, result.by_copy)))
     }
@@ -49,6 +48,12 @@ pub fn run(
   }
 
   leaders = teachers.leaders(district)
+  if alone_bill.copies == 0 {
+    deliveries = join_at_home(district, leaders, start)
+      else draft.of(district, rearranging.at_home(district, alone_editions)).deliveries()
+    return Found { deliveries, by_copy: deliveries }
+  }
+
   joined = search.run_merged(district, leaders, start, effort)
   var rivals = List<List<Delivery>>()
   if plan.faults(district, old_plan).is_empty() { rivals.push(old_plan) }
@@ -68,6 +73,17 @@ pub fn run(
   Found { ..joined, deliveries, by_copy }
 }
 
+// Keeps every teacher together with just the books at their school, if those are found to be
+// enough.
+fn join_at_home(district: District, leaders: [Size], start: Outline) -> List<Delivery>? {
+  claim if result is some(deliveries) { bundles.follows(deliveries, leaders) }
+
+  merger = Merger(district, leaders)
+  var editions = merger.by_bundle(start.editions)
+  if alone.improve(merger.merged, edit editions).copies > 0 { return none }
+  merger.share_out(draft.of(merger.merged, editions).deliveries())
+}
+
 // Returns `joined`, unless it's worse than one of the `rivals` or than going without shipping.
 fn within(
   district: District,
@@ -79,7 +95,7 @@ fn within(
   effort: Effort,
 ) -> List<Delivery> {
   claim result == joined
-    or is_worse_than_alone(district, joined, alone_bill)
+    or rules.cost(district, joined) > alone_bill.cents
     or any rival in rivals { rules.cost(district, joined) > rules.cost(district, rival) }
 
   limit = Limit(district, rivals, alone_bill)

@@ -1,11 +1,13 @@
 #!/usr/bin/env python3
 """Checks that the time of $PROGRAM goes by what there is to decide, and not by the size of the district."""
+import copy
 import itertools
 import sys
 import time
 
 sys.dont_write_bytecode = True
-from audit import EDITIONS, audit, make_district, run
+from audit import EDITIONS, audit, make_district, run, with_teachers, with_trips
+from settled import exact_fits, settled
 
 
 def with_few_choices(district, count):
@@ -33,6 +35,43 @@ def check_is_quick(district):
     audit(district, report)
 
 
+def timed_run(district):
+    start = time.monotonic()
+    return run(district), time.monotonic() - start
+
+
+def check_is_as_quick(district, name_teachers):
+    """No book may move, so naming teachers should make it take at most four times as long."""
+    _, plain_seconds = timed_run(district)
+    district = copy.deepcopy(district)
+    name_teachers(district["schools"])
+    report, seconds = timed_run(district)
+    print(f"{len(district['schools'])} schools: {seconds:.1f} s with teachers, and {plain_seconds:.1f} s without")
+    assert seconds <= 4 * plain_seconds
+    assert "\nPacking lists\n  None.\n" in report and "\nPurchases\n  None.\n" in report
+    return report
+
+
+def name_evans(schools):
+    for class_ in schools[0]["classes"][:5]:
+        class_["teacher"] = "Evans"
+
+
+def check_one_teacher_is_quick():
+    for district in exact_fits(1000), with_trips(exact_fits(1000)):
+        assert check_is_as_quick(district, name_evans).endswith("\nEvans at S0 has more than one edition.\n")
+
+
+def check_any_teachers_are_quick():
+    """From a few teachers in the district to several at every school."""
+    for class_count, named in (8, 2), (8, 300), (12, 300):
+        plain = settled(make_district(1, 300, 1, class_counts=(class_count, class_count)))
+        for district in plain, with_trips(plain):
+            check_is_as_quick(district, lambda schools: with_teachers({"schools": schools[:named]}))
+
+
+check_one_teacher_is_quick()
+check_any_teachers_are_quick()
 check_is_quick(with_plenty(make_district(1, 400, 1.02)))
 for seed, (count, copies_per_student) in enumerate(itertools.product((0, 1, 4), (0.9, 1.02, 2.5))):
     check_is_quick(with_few_choices(make_district(seed, 400, copies_per_student), count))

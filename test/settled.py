@@ -1,12 +1,10 @@
 #!/usr/bin/env python3
 """Audits the reports of $PROGRAM for districts whose schools have what they need, or nearly."""
-import copy
 import random
 import sys
-import time
 
 sys.dont_write_bytecode = True
-from audit import EDITIONS, audit, check, make_district, run, with_teachers, with_trips
+from audit import EDITIONS, audit, check, make_district, run, with_trips
 
 
 def settled(district):
@@ -62,46 +60,14 @@ def check_only_teacher():
     assert audit(district, report)[0] <= 2450 and "Evans at New" not in report
 
 
-def timed_run(district):
-    start = time.monotonic()
-    return run(district), time.monotonic() - start
+def main():
+    check_new_class()
+    check_only_teacher()
+    for school_count, class_count, freight in (40, 12, (0, 0)), (1000, 8, (0.40, 0.12)):
+        district = settled(make_district(1, school_count, 1, freight, (class_count, class_count)))
+        check(district, "--effort", "0")
+        check(with_one_more_student(district), "--effort", "0")
 
 
-def check_is_as_quick(district, name_teachers):
-    """No book may move, so naming teachers should make it take at most four times as long."""
-    _, plain_seconds = timed_run(district)
-    district = copy.deepcopy(district)
-    name_teachers(district["schools"])
-    report, seconds = timed_run(district)
-    print(f"{len(district['schools'])} schools: {seconds:.1f} s with teachers, and {plain_seconds:.1f} s without")
-    assert seconds <= 4 * plain_seconds
-    assert "\nPacking lists\n  None.\n" in report and "\nPurchases\n  None.\n" in report
-    return report
-
-
-def name_evans(schools):
-    for class_ in schools[0]["classes"][:5]:
-        class_["teacher"] = "Evans"
-
-
-def check_one_teacher_is_quick():
-    for district in exact_fits(1000), with_trips(exact_fits(1000)):
-        assert check_is_as_quick(district, name_evans).endswith("\nEvans at S0 has more than one edition.\n")
-
-
-def check_any_teachers_are_quick():
-    """From a few teachers in the district to several at every school."""
-    for class_count, named in (8, 2), (8, 300), (12, 300):
-        plain = settled(make_district(1, 300, 1, class_counts=(class_count, class_count)))
-        for district in plain, with_trips(plain):
-            check_is_as_quick(district, lambda schools: with_teachers({"schools": schools[:named]}))
-
-
-check_one_teacher_is_quick()
-check_any_teachers_are_quick()
-check_new_class()
-check_only_teacher()
-for school_count, class_count, freight in (40, 12, (0, 0)), (1000, 8, (0.40, 0.12)):
-    district = settled(make_district(1, school_count, 1, freight, (class_count, class_count)))
-    check(district, "--effort", "0")
-    check(with_one_more_student(district), "--effort", "0")
+if __name__ == "__main__":
+    main()
