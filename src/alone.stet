@@ -31,6 +31,16 @@ pub fn improve(district: District, edit editions: [Size]) -> Bill {
 
   var total = Bill {}
   for school in 0..district.schools.size {
+    invariant every choice: List<Size> {
+      if rules.is_accepted(district, choice)
+          and agrees_at_large_schools(district, choice, editions, 0, school) {
+        total.cents <= range_list(0, school).sum(done => rules.cost_alone(district, choice, done))
+          and if every done in 0..school { rules.lacks_nothing(district, choice, done) } {
+            total.copies == 0
+          }
+      }
+    }
+
     total = total.plus(improve_school(district, school, edit editions))
   }
 
@@ -45,8 +55,13 @@ pub fn is_accepted(district: District, editions: [Size]) -> Bool {
 }
 
 fn improve_school(district: District, school: Size, edit editions: [Size]) -> Bill {
+  claim every at, class in district.classes {
+    if class.school != school { editions.get(at) == (old editions).get(at) }
+  }
+
   claim every choice: List<Size> {
-    if rules.is_counted(district, choice, editions) {
+    if rules.is_accepted(district, choice)
+        and agrees_at_large_schools(district, choice, editions, school, school + 1) {
       result.cents <= rules.cost_alone(district, choice, school)
         and if rules.lacks_nothing(district, choice, school) { result.copies == 0 }
     }
@@ -57,14 +72,26 @@ fn improve_school(district: District, school: Size, edit editions: [Size]) -> Bi
 
   // Once its editions are found, it's billed as though none of its classes had a choice.
   improve_large_school(district, open, stock, edit editions)
-  improve_group(district, [], left_after(district, open, stock, editions), edit editions)
+  left = left_after(district, open, stock, editions)
+  spec found = editions
+  prove every choice: List<Size> {
+    if agrees_at_large_schools(district, choice, found, school, school + 1) {
+      every edition in 0..district.editions.size {
+        lacking(district, [], left, choice, edition)
+          == lacking(district, open, stock, choice, edition)
+      }
+    }
+  }
+
+  improve_group(district, [], left, edit editions)
 }
 
 // A school's classes that have a choice, and the copies of each edition that its other classes
 // leave for them. That's negative if the others are short themselves.
 fn open_classes_and_stock(district: District, school: Size) -> (List<Size>, List<Int>) {
   claim result.0.size == rules.classes_with_a_choice(district, school)
-  claim every class in result.0 { class < district.classes.size }
+  claim result.1.size == district.editions.size
+  claim every class in result.0 { district.classes.get(class)?.school == school }
   claim every choice: List<Size> {
     every edition in 0..district.editions.size {
       if rules.is_accepted(district, choice) {
@@ -78,7 +105,7 @@ fn open_classes_and_stock(district: District, school: Size) -> (List<Size>, List
   for at, class in district.classes {
     invariant open.size
       == district.classes[..at].count(each => each.school == school and each.accepts.size > 1)
-    invariant every each in open { each < district.classes.size }
+    invariant every each in open { district.classes.get(each)?.school == school }
     invariant stock.size == district.editions.size
     invariant every choice: List<Size> {
       every edition in 0..district.editions.size {
@@ -100,6 +127,8 @@ fn open_classes_and_stock(district: District, school: Size) -> (List<Size>, List
 // Takes one group of classes at a time, while the rest keep their editions. The groups overlap, so
 // that each class is tried in two. This often finds the lowest bill, but may not.
 fn improve_large_school(district: District, open: [Size], stock: [Int], edit editions: [Size]) {
+  claim differ_only_in(open, editions, old editions)
+
   for start in 0..open.size by most_in_group / 2 {
     turned = open[start..] + open[..start]
     left = left_after(district, turned[most_in_group..], stock, editions)
@@ -108,6 +137,10 @@ fn improve_large_school(district: District, open: [Size], stock: [Int], edit edi
 }
 
 fn left_after(district: District, classes: [Size], stock: [Int], editions: [Size]) -> List<Int> {
+  claim result.size == stock.size and every edition, copies in result {
+    copies == stock[edition] - taken(district, classes, editions, edition)
+  }
+
   var left = copy stock
   for class in classes { left[editions[class]] -= district.classes[class].students }
   left
@@ -119,6 +152,7 @@ fn left_after(district: District, classes: [Size], stock: [Int], editions: [Size
 // have been served so far. So the time only grows in step with the number of editions.
 fn improve_group(district: District, group: [Size], stock: [Int], edit editions: [Size]) -> Bill {
   require group.all(class => class < district.classes.size)
+  claim differ_only_in(group, editions, old editions)
   claim every choice: List<Size> {
     if rules.is_accepted(district, choice) {
       is_as_low(result, district, group, stock, choice, district.editions.size)

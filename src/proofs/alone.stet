@@ -2,6 +2,25 @@
 // district, as in rules.stet.
 part of alone
 
+// At each large school in `from..to`, the choice has the editions that were found.
+spec fn agrees_at_large_schools(
+  district: District,
+  choice: [Size],
+  found: [Size],
+  from: Int,
+  to: Int,
+) -> Bool {
+  every at, class in district.classes {
+    if from <= class.school < to and rules.is_large(district, class.school) {
+      found.get(at) == choice.get(at)
+    }
+  }
+}
+
+spec fn differ_only_in(group: [Size], one: [Size], other: [Size]) -> Bool {
+  every class: Size { group.has(class) or one.get(class) == other.get(class) }
+}
+
 spec fn students_with(district: District, choice: [Size], class: Int, edition: Int) -> Int {
   wanted = district.classes.get(class) else return 0
   chosen = choice.get(class) else return 0
