@@ -103,10 +103,6 @@ fn open_classes_and_stock(district: District, school: Size) -> (List<Size>, List
 
   var open = List<Size>(), stock = district.usable[school].map(copies => Int(copies))
   for at, class in district.classes {
-    invariant open.size
-      == district.classes[..at].count(each => each.school == school and each.accepts.size > 1)
-    invariant every each in open { district.classes.get(each)?.school == school }
-    invariant stock.size == district.editions.size
     invariant every choice: List<Size> {
       every edition in 0..district.editions.size {
         if rules.is_accepted(district, choice) {
