@@ -18,7 +18,8 @@ pub type Remainder {
 
 // Each remainder takes in more than the last. The first has just the schools that aren't settled.
 // The second adds the settled schools' spare copies, and the third the classes of those that are
-// near a short school. `editions` are the ones that the schools would choose alone.
+// near a short school. Those that aren't worth a search are left out. `editions` are the ones that
+// the schools would choose alone.
 pub fn all_of(district: District, editions: [Size]) -> List<Remainder> {
   var spares = district.usable.map(row => row.map(copies => Int(copies)))
   var has_classes = List.filled(spares.size, false)
@@ -45,8 +46,17 @@ pub fn all_of(district: District, editions: [Size]) -> List<Remainder> {
 
   remainders.push(Remainder(district, editions, is_settled, spares))
   remainders.dedup_by(each => (each.schools.size, each.classes.size))
+
+  // Where most schools have over a quarter of their books to spare, there are few exact fits to
+  // lose.
+  tight = settled.count(school => 4 * spares[school].sum() <= district.usable[school].sum())
+  most_classes = district.classes.size / if 2 * tight >= settled.size { 2 } else { 20 }
+  remainders.retain(each => each.is_small() or each.classes.size <= most_classes)
   remainders
 }
+
+// With up to three editions, the usual effort is sure to find such a remainder's cheapest plan.
+pub fn Remainder.is_small(self) -> Bool { @schools.size <= 4 and @classes.size <= 8 }
 
 // A settled school is left out, unless it has `spares`. It's then a store that holds just those.
 fn Remainder.new(

@@ -2,11 +2,11 @@ import ./samples { one_each, with_trip_charge }
 
 // Each class has one student. School 1 is short, and 3 has no classes. Only 4 has a copy to spare.
 fn six_schools() -> District {
-  stock: List<List<Size>> = [[1, 0], [0, 0], [1, 0], [0, 5], [1, 1], [1, 0]]
+  stock: List<List<Size>> = [[1, 0], [0, 0], [1, 0], [0, 5], [1, 1], [2, 0]]
   District {
     ..one_each([]),
     schools: List.filled_by(6, school => "{school}"),
-    classes: [0, 1, 2, 4, 5].map(school => Class {
+    classes: [0, 1, 2, 4, 5, 5].map(school => Class {
       name: "",
       school,
       students: 1,
@@ -22,7 +22,7 @@ fn six_schools() -> District {
 }
 
 test "the remainders take in the schools that aren't settled, then spare copies, then neighbors" {
-  districts = all_of(six_schools(), [0, 0, 0, 0, 0]).map(each => copy each.district)
+  districts = all_of(six_schools(), [0, 0, 0, 0, 0, 0]).map(each => copy each.district)
   expect districts.map(each => each.schools.join("")) == ["13", "134", "01234"]
   expect districts.map(each => each.classes.map(class => class.school)) == [[0], [0], [0, 1, 2]]
   expect districts[1].usable == [[0, 0], [0, 5], [0, 1]]
@@ -30,7 +30,13 @@ test "the remainders take in the schools that aren't settled, then spare copies,
 }
 
 test "a remainder's outline is put back among the settled schools' editions" {
-  remainders = all_of(with_trip_charge(six_schools(), 100), [0, 0, 0, 1, 0])
+  remainders = all_of(with_trip_charge(six_schools(), 100), [0, 0, 0, 1, 0, 0])
   expect remainders[0].put_back(Outline { editions: [1], trips: [(0, 1)] })
-    == Outline { editions: [0, 1, 0, 1, 0], trips: [(1, 3)] }
+    == Outline { editions: [0, 1, 0, 1, 0, 0], trips: [(1, 3)] }
+}
+
+test "where books are plentiful, only a small remainder is worth a search" {
+  stock = six_schools().usable.map(row => row.map(copies => Size(2 * copies)))
+  district = District { ..six_schools(), owned: stock, usable: stock }
+  expect all_of(district, [0, 0, 0, 0, 0, 0]).map(each => each.district.schools.join("")) == ["13"]
 }

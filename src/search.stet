@@ -74,17 +74,12 @@ fn Fallbacks.new(alone_editions: [Size]) -> Fallbacks {
   Fallbacks { by_copy: [alone_editions], with_trips: [routing.outline_of(alone_editions, [])] }
 }
 
-// Adds a plan for each remainder. At the usual effort, a small one is sure to get its cheapest. Any
-// other only gets a tenth of the effort, and none if it's most of the district, so it adds little
-// time.
+// Adds a plan for each remainder. Unless that's small, it only gets a tenth of the effort.
 fn find_fallbacks(district: District, alone_editions: [Size], effort: Effort) -> Fallbacks {
   var fallbacks = Fallbacks(alone_editions)
   for remainder in remainders.all_of(district, alone_editions) {
-    rest = remainder.district
-    is_small = rest.schools.size <= 4 and rest.classes.size <= 8
-    if not is_small and 2 * rest.classes.size > district.classes.size { continue }
-
-    (start, share) = (remainder.start(), if is_small { effort } else { effort.ceil_div(10) })
+    (rest, start) = (remainder.district, remainder.start())
+    share = if remainder.is_small() { effort } else { effort.ceil_div(10) }
     found = run_with(rest, start, Fallbacks(start.editions), share, should_confirm: false)
     fallbacks.by_copy.push(remainder.put_back(start_from(rest, found.by_copy)).editions)
     fallbacks.with_trips.push(remainder.put_back(start_from(rest, found.deliveries)))
