@@ -68,6 +68,10 @@ test "a school that could supply itself still trades books if that's cheaper for
   expect_report("cheaper_by_sending", each(0, 100))
 }
 
+test "an edition that's out of print is used up, but not bought" {
+  expect_report("out_of_print", 100)
+}
+
 test "trips are listed for the driver, and counted in both plans' costs" {
   expect_report("riverside_with_trips", 100)
 }
@@ -109,6 +113,11 @@ test "a teacher gets the spare books from next door, and nothing else is sent" {
 test "one teacher who can't be kept together gets nobody else split" {
   set_time_limit(120s)
   expect_report("one_teacher_too_dear", 100)
+}
+
+test "each of the limits on cost can split a teacher" {
+  name = each("split_by_old_plan", "split_by_going_without_shipping", "split_by_plan_without_trips")
+  expect_report(name, 100)
 }
 
 test "other classes make room for a teacher's" { expect_report("teacher_for_free", each(0, 100)) }
@@ -176,6 +185,7 @@ test "a district just inside the limit on totals is planned exactly" {
 
 test "one more student takes it past the limit" {
   expect run_on(dearest_district(3395)) == 1 and Stdout.out == ""
+  expect Log.lines[0].contains("too high to add up exactly")
 }
 
 test "a small district's file gets a plan that's confirmed as the cheapest" (seed: u32) {
@@ -202,6 +212,23 @@ test "a plan that costs nothing is called the cheapest, however many classes hav
 test "a mistake in the file is exit code 1" {
   expect run_on(riverside.replace("Baker", "Adams")) == 1 and Stdout.out == ""
   expect Log.lines == [`one-edition: district.json: two schools are named "Adams"`]
+}
+
+test "a misspelled field is exit code 1" {
+  source = district_file("split_by_old_plan.json").replace("26}", `26, "conditon": "damaged"}`)
+  expect run_on(source) == 1 and Stdout.out == "" and Log.lines[0].contains("conditon")
+}
+
+test "accepting an edition that isn't listed is exit code 1" {
+  source = district_file("split_by_old_plan.json")
+    .replace(`22, "accepts": ["2016", "2022"]`, `22, "accepts": ["2016", "2023"]`)
+  expect run_on(source) == 1 and Stdout.out == "" and Log.lines[0].contains("2023")
+}
+
+test "a negative effort is exit code 2" {
+  Fs.files["district.json"] = district_file("split_by_old_plan.json")
+  Env.arguments = ["--effort", "-1", "district.json"]
+  expect main() == 2 and Stdout.out == "" and Log.lines[0].contains("--effort")
 }
 
 test "a missing file is exit code 2" {
