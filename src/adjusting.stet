@@ -4,6 +4,7 @@
 import ./annealing { Choices }
 import ./district { District }
 import ./draft
+import ./limit { Limit }
 import ./plan { Delivery }
 import ./routing { Outline, Routing }
 import ./teachers
@@ -12,11 +13,10 @@ pub type Aim =
   | join   // the cheapest first, until no other fits within the limit
   | split  // the dearest first, until the plan is within the limit or splitting saves nothing
 
-// The limit is `most_weight`, which is 0 if no book may move.
 pub fn run(
   district: District,
   leaders: [Size],
-  most_weight: Int,
+  limit: Limit,
   start: Outline,
   aim: Aim,
 ) -> List<Delivery> {
@@ -25,7 +25,7 @@ pub fn run(
   adjuster = Adjuster {
     district,
     teachers: teachers.joinable(leaders).map(teacher => copy classes_of[teacher]),
-    most_weight,
+    most_weight: limit.most_weight(district),
     aim,
   }
 

@@ -1,5 +1,3 @@
-import ./alone { Bill }
-import ./limit { Limit }
 import ./district { Class }
 import ./samples { two_schools, with_trip_charge }
 
@@ -21,10 +19,9 @@ test "joining takes the cheapest teachers first, and splitting the dearest" {
   (aim, second_edition) = each((Aim.join, Size(1)), (Aim.split, Size(0)))
   (room, expected) = each((900, (900, [9, 7])), (899, (300, [4, 9, 7])), (3300, (3300, [])))
 
-  limit = Limit(district, [], Bill { cents: charge + room, copies: 1 })
   editions = List.filled_by(8, class => if class % 2 == 0 { Size(0) } else { second_edition })
   start = Outline { editions, trips: if charge > 0 { [(0, 1)] } else { [] } }
-  found = run(district, teachers.leaders(district), limit.most_weight(district), start, aim)
+  found = run(district, teachers.leaders(district), :cents(charge + room), start, aim)
   split = teachers.split_by(district, found).map(class => sizes[class / 2])
   expect (plan.cost(district, found).total() - charge, split) == expected
 }

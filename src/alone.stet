@@ -19,13 +19,20 @@ fn Bill.is_below(self, other: Bill) -> Bool {
   @cents < other.cents or (@cents == other.cents and @copies < other.copies)
 }
 
-// Improves an accepted edition for each class, and returns the district's bill for them. No school
-// could have a lower one, unless it has too many classes to be sure of.
-pub fn improve(district: District, edit editions: [Size]) -> Bill {
+// A way for the district to go without shipping: an edition for each class, and what the schools
+// then have to buy.
+pub data Unshipped { editions: List<Size>, bill: Bill }
+
+// Whether every school can supply itself. If it's true of the whole district, no book may move.
+pub fn Unshipped.lacks_nothing(self) -> Bool { @bill.copies == 0 }
+
+// Improves an accepted edition for each class. No school could then have a lower bill, unless it
+// has too many classes to be sure of.
+pub fn improve(district: District, take editions: List<Size>) -> Unshipped {
   claim every choice: List<Size> {
-    if rules.is_counted(district, choice, editions) {
-      result.cents <= rules.cost_without_shipping(district, choice)
-        and if rules.supplies_every_school(district, choice) { result.copies == 0 }
+    if rules.is_counted(district, choice, result.editions) {
+      result.bill.cents <= rules.cost_without_shipping(district, choice)
+        and if rules.supplies_every_school(district, choice) { result.lacks_nothing() }
     }
   }
 
@@ -44,7 +51,7 @@ pub fn improve(district: District, edit editions: [Size]) -> Bill {
     total = total.plus(improve_school(district, school, edit editions))
   }
 
-  total
+  Unshipped { editions, bill: total }
 }
 
 pub fn is_accepted(district: District, editions: [Size]) -> Bool {

@@ -19,9 +19,9 @@ fn bill_for(district: District, editions: [Size]) -> (Int, Int) {
 }
 
 fn expect_lowest_bill(district: District) {
-  var editions = first_editions(district)
+  Unshipped { editions, bill } = improve(district, first_editions(district))
   (cents, copies) = least_without_shipping(district)
-  expect improve(district, edit editions) == Bill { cents, copies }
+  expect bill == Bill { cents, copies }
   expect bill_for(district, editions) == (cents, copies)
 }
 
@@ -41,8 +41,8 @@ test "it does so for 12 classes with a choice, whatever other classes the school
 // There are about 10^15 choices for each school.
 test "it finds an exact fit among 40 editions" {
   district = settled_district(1, 2, 40, 12)
-  var editions = first_editions(district)
-  expect improve(district, edit editions) == Bill {}
+  Unshipped { editions, bill } = improve(district, first_editions(district))
+  expect bill == Bill {}
   expect bill_for(district, editions) == (0, 0)
 }
 
@@ -52,8 +52,7 @@ test "a larger school gets editions that are no worse, and the bill that they co
 ) {
   set_time_limit(120s)
   district = with_more_students(settled_district(seed, 1, 3, choices), seed)
-  var editions = first_editions(district)
-  Bill { cents, copies } = improve(district, edit editions)
-  expect bill_for(district, editions) == (cents, copies)
+  Unshipped { editions, bill } = improve(district, first_editions(district))
+  expect bill_for(district, editions) == (bill.cents, bill.copies)
   expect bill_for(district, editions) <= bill_for(district, first_editions(district))
 }

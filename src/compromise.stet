@@ -1,5 +1,6 @@
 // Chooses which teachers' classes to keep together, where the rules leave no room for all of them.
 import ./adjusting { Aim }
+import ./alone { Unshipped }
 import ./district { District }
 import ./limit { Limit }
 import ./plan { Delivery }
@@ -21,14 +22,14 @@ type Compromise {
 }
 
 // `joined` keeps every teacher together, but breaks the limit. The limit has to allow any plan
-// that's no worse than both `start` and `alone_editions` without shipping.
+// that's no worse than both `start` and going without shipping.
 pub fn find(
   district: District,
   leaders: [Size],
   limit: Limit,
   joined: [Delivery],
   start: Outline,
-  alone_editions: [Size],
+  unshipped: Unshipped,
   effort: Effort,
 ) -> List<Delivery> {
   joinable = teachers.joinable(leaders)
@@ -36,7 +37,7 @@ pub fn find(
 
   // With many teachers, this plan is only a start, so the full effort is saved for a later one.
   first_effort = if are_few { effort } else { trial_effort }
-  apart = search.run(district, start, alone_editions, first_effort, should_confirm: false)
+  apart = search.run(district, start, unshipped, first_effort, should_confirm: false)
   var compromise = Compromise {
     district,
     leaders,
@@ -52,9 +53,7 @@ pub fn find(
     compromise.join_one_by_one(compromise.best)
 
     // With trips, this is usually the plan that ignored them, which has joined many already.
-    _ = compromise.consider(
-      adjusting.run(district, leaders, limit.most_weight(district), start, :join)
-    )
+    _ = compromise.consider(adjusting.run(district, leaders, limit, start, :join))
     compromise.try_dearest_out(joined, effort)
     compromise.try_all_but_one(joinable)
   }
@@ -114,7 +113,7 @@ fn Compromise.join_one_by_one(edit self, deliveries: [Delivery]) {
 
 fn Compromise.adjusted(self, deliveries: [Delivery], aim: Aim) -> List<Delivery> {
   start = search.start_from(@district, deliveries)
-  adjusting.run(@district, @leaders, @limit.most_weight(@district), start, aim)
+  adjusting.run(@district, @leaders, @limit, start, aim)
 }
 
 // Searches for a plan that keeps these teachers together. It may break the limit.

@@ -1,5 +1,4 @@
 import random
-import ./alone
 import ./bundles { Merger }
 import ./district { Class, Edition }
 import ./planner { make_plan }
@@ -34,6 +33,13 @@ test "only the teacher who doesn't fit is split" {
   expect plan.copies_moved(district, answer.deliveries) == 0
 }
 
+fn find_within(district: District, cents: Int, effort: Effort) -> List<Delivery> {
+  (leaders, start) = (teachers.leaders(district), search.start_from(district, []))
+  joined = search.run_merged(district, leaders, start, 1).deliveries
+  unshipped = alone.improve(district, start.editions)
+  find(district, leaders, :cents(cents), joined, start, unshipped, effort)
+}
+
 type SchoolCount = Int where 1 <= it <= 3
 
 test "a small district splits the fewest teachers, and then costs the least" (
@@ -49,10 +55,7 @@ test "a small district splits the fewest teachers, and then costs the least" (
 
   // From no room beyond the cheapest plan's cost to a little.
   most = best_score_together(district, []).0 + seed % 30
-  limit = Limit(district, [], alone.Bill { cents: most, copies: 1 })
-  start = search.start_from(district, [])
-  joined = search.run_merged(district, teachers.leaders(district), start, 1).deliveries
-  found = find(district, teachers.leaders(district), limit, joined, start, start.editions, 30)
+  found = find_within(district, most, 30)
 
   joinable = joinable_teachers(district)
   var least = (Int.max_value(), 0, 0)
@@ -139,10 +142,7 @@ test "what room there is goes to the teachers who need the least" {
   }
 
   (district, least) = each((plain, 1100), (with_trip_charge(plain, 500), 6600))
-  limit = Limit(district, [], alone.Bill { cents: least + 1500, copies: 1 })
-  start = search.start_from(district, [])
-  joined = search.run_merged(district, teachers.leaders(district), start, 1).deliveries
-  found = find(district, teachers.leaders(district), limit, joined, start, start.editions, 1)
+  found = find_within(district, least + 1500, 1)
   expect teachers.split_by(district, found).map(class => sizes[class / 2]) == [9, 12, 7, 11, 8, 10]
   expect plan.cost(district, found).total() == least + 1500
 }
@@ -175,8 +175,7 @@ test "no teacher is left split who could be joined by changing only their own cl
   set_time_limit(120s)
   settled = settled_district(seed, if choices > 8 { 2 } else { schools }, 3, choices)
   district = in_pairs(if is_short { with_more_students(settled, seed) } else { settled })
-  var alone_editions = search.editions_of(district, [])
-  bill = alone.improve(district, edit alone_editions)
+  bill = alone.improve(district, search.editions_of(district, [])).bill
 
   deliveries = make_plan(district, [], 0).deliveries
   (editions, leaders) = (search.editions_of(district, deliveries), teachers.leaders(district))

@@ -25,7 +25,7 @@ pub fn make_plan(district: District, old_plan: [Delivery], effort: Effort) -> An
   claim if district.trip_charges is not none { rules.every_trip_pays(district, result.deliveries) }
 
   // Planning for trips never loses to ignoring them.
-  claim any together.run(_, _, _, _, _, _) returned found {
+  claim any together.run(_, _, _, _) returned found {
     rules.cost(district, result.deliveries) <= rules.cost(district, found.by_copy)
       and if district.trip_charges is none { result.deliveries == found.by_copy }
   }
@@ -36,10 +36,8 @@ pub fn make_plan(district: District, old_plan: [Delivery], effort: Effort) -> An
 
   claim result.is_cheapest or rules.cost(district, result.deliveries) > 0
 
-  start = search.start_from(district, old_plan)
-  var alone_editions = copy start.editions
-  alone_bill = alone.improve(district, edit alone_editions)
-  found = together.run(district, old_plan, start, alone_editions, alone_bill, effort)
+  unshipped = alone.improve(district, search.editions_of(district, old_plan))
+  found = together.run(district, old_plan, unshipped, effort)
 
   if not plan.fits(district, found.deliveries)
       or not plan.faults(district, found.deliveries).is_empty() {
@@ -65,15 +63,15 @@ pub fn make_plan(district: District, old_plan: [Delivery], effort: Effort) -> An
     }
   }
 
-  if not alone.is_accepted(district, alone_editions) {
+  if not alone.is_accepted(district, unshipped.editions) {
     panic("a school that goes without shipping has an edition that isn't accepted")
   }
 
-  if cost > alone_bill.cents {
+  if cost > unshipped.bill.cents {
     panic("the search's plan costs more than going without shipping")
   }
 
-  if alone_bill.copies == 0 and not plan.sends_and_buys_nothing(district, found.deliveries) {
+  if unshipped.lacks_nothing() and not plan.sends_and_buys_nothing(district, found.deliveries) {
     panic("the search moved books, though every school can supply itself")
   }
 

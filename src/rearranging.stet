@@ -43,7 +43,7 @@ pub fn at_home(district: District, take editions: List<Size>) -> List<Size> {
 
     // A large school's fit can be missed, but not if it only takes one teacher's classes.
     start = routing.outline_of(chosen, [])
-    joined = adjusting.run(school, leaders, 0, start, :join)
+    joined = adjusting.run(school, leaders, :nothing_moves, start, :join)
     chosen = search.editions_of(school, joined)
   })
 
@@ -89,10 +89,9 @@ fn improve_school(school: District, edit editions: List<Size>) -> List<Misfit> {
 // it changes the editions to do so.
 fn try_keeping(school: District, leaders: [Size], kept: [Size], edit editions: List<Size>) -> Int {
   merger = Merger(school, teachers.only(leaders, kept))
-  var tried = merger.by_bundle(editions)
-  lacking = alone.improve(merger.merged, edit tried).copies
-  if lacking == 0 { editions = merger.by_class(tried) }
-  lacking
+  tried = alone.improve(merger.merged, merger.by_bundle(editions))
+  if tried.lacks_nothing() { editions = merger.by_class(tried.editions) }
+  tried.bill.copies
 }
 
 // The usable copies once the plan is carried out, by school and then by edition.

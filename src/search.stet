@@ -1,5 +1,5 @@
 // Searches for the cheapest plan. Nothing is proved about the plan, so the planner checks it.
-import ./alone
+import ./alone { Unshipped }
 import ./annealing
 import ./bundles { Merger }
 import ./cases { Cases }
@@ -44,12 +44,12 @@ pub fn editions_of(district: District, deliveries: [Delivery]) -> List<Size> {
   })
 }
 
-// The plan is no worse than `start`, than `alone_editions` without shipping, or than the best
+// The plan is no worse than `start`, than going without shipping, or than the best
 // that's found for leaving the settled schools alone.
 pub fn run(
   district: District,
   start: Outline,
-  alone_editions: [Size],
+  unshipped: Unshipped,
   effort: Effort,
   should_confirm: Bool = true,
 ) -> Found {
@@ -59,7 +59,7 @@ pub fn run(
   run_with(
     district,
     start,
-    find_fallbacks(district, alone_editions, effort),
+    find_fallbacks(district, unshipped.editions, effort),
     effort,
     should_confirm,
   )
@@ -141,9 +141,8 @@ pub fn run_merged(
 
   merger = Merger(district, leaders)
   editions = merger.by_bundle(start.editions)
-  var alone_editions = copy editions
-  _ = alone.improve(merger.merged, edit alone_editions)
-  found = run(merger.merged, Outline { ..start, editions }, alone_editions, effort, should_confirm)
+  unshipped = alone.improve(merger.merged, editions)
+  found = run(merger.merged, Outline { ..start, editions }, unshipped, effort, should_confirm)
   Found {
     deliveries: merger.share_out(found.deliveries),
     by_copy: merger.share_out(found.by_copy),

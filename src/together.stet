@@ -1,6 +1,6 @@
 // Searches for the cheapest plan that keeps each teacher's classes together. The rules on what a
 // plan may cost outrank that, so teachers are split if that plan would break one.
-import ./alone { Bill }
+import ./alone { Unshipped }
 import ./bundles { Merger }
 import ./compromise
 import ./district { District }
@@ -13,13 +13,10 @@ import ./rules
 import ./search { Effort, Found }
 import ./teachers
 
-// `start` is the old plan's outline, and `alone_editions` are the ones that come to `alone_bill`.
 pub fn run(
   district: District,
   old_plan: [Delivery],
-  start: Outline,
-  alone_editions: [Size],
-  alone_bill: Bill,
+  unshipped: Unshipped,
   effort: Effort,
 ) -> Found {
   proved require rules.fits(district, old_plan)
@@ -27,30 +24,29 @@ pub fn run(
   claim if result.least_cost is some(least) { rules.is_least_cost(district, least) }
 
   // Where no book may move, no time is spent on ways of moving them for a teacher.
-  claim if alone_bill.copies == 0 and rules.has_joinable_teacher(district) {
+  claim if unshipped.lacks_nothing() and rules.has_joinable_teacher(district) {
     search.run never called
   }
 
   // No joinable teacher is split, unless the plan that was found for keeping them all breaks a
   // rule. Where no book may move, that's because some school would lack copies.
   claim rules.keeps_together(district, result.deliveries)
-    or (alone_bill.copies == 0 and join_at_home returned none)
+    or (unshipped.lacks_nothing() and join_at_home returned none)
     or any search.run_merged(_, _, _, _, _) returned joined {
       cost = rules.cost(district, joined.deliveries)
       rules.keeps_together(district, joined.deliveries)
-        and (cost > alone_bill.cents
+        and (cost > unshipped.bill.cents
           or (rules.is_valid(district, old_plan) and cost > rules.cost(district, old_plan))
           or (district.trip_charges is not none and cost > rules.cost(district, result.by_copy)))
     }
 
-  if not teachers.has_joinable(district) {
-    return search.run(district, start, alone_editions, effort)
-  }
+  start = search.start_from(district, old_plan)
+  if not teachers.has_joinable(district) { return search.run(district, start, unshipped, effort) }
 
   leaders = teachers.leaders(district)
-  if alone_bill.copies == 0 {
+  if unshipped.lacks_nothing() {
     deliveries = join_at_home(district, leaders, start)
-      else draft.of(district, rearranging.at_home(district, alone_editions)).deliveries()
+      else draft.of(district, rearranging.at_home(district, unshipped.editions)).deliveries()
     return Found { deliveries, by_copy: deliveries }
   }
 
@@ -59,17 +55,15 @@ pub fn run(
   if plan.faults(district, old_plan).is_empty() { rivals.push(old_plan) }
 
   if district.trip_charges is none {
-    deliveries =
-      within(district, leaders, joined.deliveries, rivals, alone_editions, alone_bill, effort)
+    deliveries = within(district, leaders, joined.deliveries, rivals, unshipped, effort)
     return Found { ..joined, deliveries, by_copy: deliveries }
   }
 
   // The plan that the same district would get without trip charges is a rival too.
   plain = District { ..district, trip_charges: none }
-  by_copy = within(plain, leaders, joined.by_copy, rivals, alone_editions, alone_bill, effort)
+  by_copy = within(plain, leaders, joined.by_copy, rivals, unshipped, effort)
   rivals.push(by_copy)
-  deliveries =
-    within(district, leaders, joined.deliveries, rivals, alone_editions, alone_bill, effort)
+  deliveries = within(district, leaders, joined.deliveries, rivals, unshipped, effort)
   Found { ..joined, deliveries, by_copy }
 }
 
@@ -79,9 +73,9 @@ fn join_at_home(district: District, leaders: [Size], start: Outline) -> List<Del
   claim if result is some(deliveries) { bundles.follows(deliveries, leaders) }
 
   merger = Merger(district, leaders)
-  var editions = merger.by_bundle(start.editions)
-  if alone.improve(merger.merged, edit editions).copies > 0 { return none }
-  merger.share_out(draft.of(merger.merged, editions).deliveries())
+  joined = alone.improve(merger.merged, merger.by_bundle(start.editions))
+  if not joined.lacks_nothing() { return none }
+  merger.share_out(draft.of(merger.merged, joined.editions).deliveries())
 }
 
 // Returns `joined`, unless it's worse than one of the `rivals` or than going without shipping.
@@ -90,18 +84,18 @@ fn within(
   leaders: [Size],
   joined: [Delivery],
   rivals: [List<Delivery>],
-  alone_editions: [Size],
-  alone_bill: Bill,
+  unshipped: Unshipped,
   effort: Effort,
 ) -> List<Delivery> {
+  require not unshipped.lacks_nothing()
   claim result == joined
-    or rules.cost(district, joined) > alone_bill.cents
+    or rules.cost(district, joined) > unshipped.bill.cents
     or any rival in rivals { rules.cost(district, joined) > rules.cost(district, rival) }
 
-  limit = Limit(district, rivals, alone_bill)
+  limit = Limit(district, rivals, unshipped)
   if limit.allows(district, joined) { return joined }
 
   cheapest = rivals.min_by(rival => plan.cost(district, rival).total()) else joined
   start = search.start_from(district, cheapest)
-  compromise.find(district, leaders, limit, joined, start, alone_editions, effort)
+  compromise.find(district, leaders, limit, joined, start, unshipped, effort)
 }
