@@ -2,12 +2,12 @@
 // plan may cost outrank that, so teachers are split if that plan would break one.
 import ./alone { Unshipped }
 import ./bundles { Merger }
-import ./compromise
+import ./fewest_split
 import ./district { District }
 import ./draft
 import ./limit { Limit }
 import ./plan { Delivery }
-import ./rearranging
+import ./school_by_school
 import ./routing { Outline }
 import ./rules
 import ./search { Effort, Found }
@@ -46,7 +46,7 @@ pub fn run(
   leaders = teachers.leaders(district)
   if unshipped.lacks_nothing() {
     deliveries = join_at_home(district, leaders, start)
-      else draft.of(district, rearranging.at_home(district, unshipped.editions)).deliveries()
+      else draft.of(district, school_by_school.at_home(district, unshipped.editions)).deliveries()
     return Found { deliveries, by_copy: deliveries }
   }
 
@@ -97,5 +97,5 @@ fn within(
 
   cheapest = rivals.min_by(rival => plan.cost(district, rival).total()) else joined
   start = search.start_from(district, cheapest)
-  compromise.find(district, leaders, limit, joined, start, unshipped, effort)
+  fewest_split.find(district, leaders, limit, joined, start, unshipped, effort)
 }

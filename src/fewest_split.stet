@@ -1,10 +1,10 @@
 // Chooses which teachers' classes to keep together, where the rules leave no room for all of them.
-import ./adjusting { Aim }
+import ./teacher_by_teacher { Aim }
 import ./alone { Unshipped }
 import ./district { District }
 import ./limit { Limit }
 import ./plan { Delivery }
-import ./rearranging
+import ./school_by_school
 import ./routing { Outline }
 import ./search { Effort }
 import ./teachers
@@ -53,7 +53,7 @@ pub fn find(
     compromise.join_one_by_one(compromise.best)
 
     // With trips, this is usually the plan that ignored them, which has joined many already.
-    _ = compromise.consider(adjusting.run(district, leaders, limit, start, :join))
+    _ = compromise.consider(teacher_by_teacher.run(district, leaders, limit, start, :join))
     compromise.try_dearest_out(joined, effort)
     compromise.try_all_but_one(joinable)
   }
@@ -73,7 +73,7 @@ fn Compromise.try_every_set(edit self, joinable: [Size]) {
 // smaller batches, and at last one at a time.
 fn Compromise.try_easiest_first(edit self) {
   var start = search.start_from(@district, @best)
-  misfits = rearranging.improve(@district, @best, edit start.editions)
+  misfits = school_by_school.improve(@district, @best, edit start.editions)
   _ = @consider(@trial(teachers.unsplit_leaders(@leaders, start.editions), start, @effort))
 
   var waiting = misfits.sorted_by(misfit => misfit.lacking).map(misfit => misfit.teacher)
@@ -113,7 +113,7 @@ fn Compromise.join_one_by_one(edit self, deliveries: [Delivery]) {
 
 fn Compromise.adjusted(self, deliveries: [Delivery], aim: Aim) -> List<Delivery> {
   start = search.start_from(@district, deliveries)
-  adjusting.run(@district, @leaders, @limit, start, aim)
+  teacher_by_teacher.run(@district, @leaders, @limit, start, aim)
 }
 
 // Searches for a plan that keeps these teachers together. It may break the limit.

@@ -1,6 +1,6 @@
 // Joins the teachers who fit among the books that are at their school, or that a plan leaves there.
 // That takes no more shipping or buying, and unlike the annealing, it can't miss an exact fit.
-import ./adjusting
+import ./teacher_by_teacher
 import ./alone
 import ./bundles { Merger }
 import ./district { Class, District, Edition }
@@ -43,7 +43,7 @@ pub fn at_home(district: District, take editions: List<Size>) -> List<Size> {
 
     // A large school's fit can be missed, but not if it only takes one teacher's classes.
     start = routing.outline_of(chosen, [])
-    joined = adjusting.run(school, leaders, :nothing_moves, start, :join)
+    joined = teacher_by_teacher.run(school, leaders, :nothing_moves, start, :join)
     chosen = search.editions_of(school, joined)
   })
 
