@@ -2,6 +2,7 @@
 // it lacks. Unlike the annealing, it can't miss an exact fit.
 part proofs/alone
 
+import ./bundles { Merger }
 import ./district { Class, District }
 import ./rules
 
@@ -52,6 +53,15 @@ pub fn improve(district: District, take editions: List<Size>) -> Unshipped {
   }
 
   Unshipped { editions, bill: total }
+}
+
+// The same, if the classes that have one leader have to share an edition.
+pub fn improve_together(district: District, leaders: [Size], editions: [Size]) -> Unshipped {
+  claim bundles.editions_follow(result.editions, leaders)
+
+  merger = Merger(district, leaders)
+  bundled = improve(merger.merged, merger.by_bundle(editions))
+  Unshipped { editions: merger.by_class(bundled.editions), bill: bundled.bill }
 }
 
 pub fn is_accepted(district: District, editions: [Size]) -> Bool {

@@ -16,6 +16,15 @@ pub spec fn follows(plan: [Delivery], leaders: [Size]) -> Bool {
   }
 }
 
+// The same, of an edition for each class.
+pub spec fn editions_follow(editions: [Size], leaders: [Size]) -> Bool {
+  editions.size == leaders.size and every one, leader in leaders {
+    every other in 0..leaders.size {
+      if leaders[other] == leader { editions[one] == editions[other] }
+    }
+  }
+}
+
 pub spec fn none_following_costs_less(district: District, leaders: [Size], amount: Int) -> Bool {
   every plan: List<Delivery> {
     if rules.is_valid(district, plan) and follows(plan, leaders) {

@@ -94,6 +94,17 @@ pub fn with_teachers(district: District, seed: u32) -> District {
   District { ..district, classes }
 }
 
+// Each teacher has two classes.
+pub fn in_pairs(district: District) -> District {
+  var classes = district.classes, counts = List.filled(district.schools.size, 0)
+  for edit class in classes {
+    class.teacher = "{counts[class.school] / 2}"
+    counts[class.school] += 1
+  }
+
+  District { ..district, classes }
+}
+
 // `two_schools`, with a class for each school and teacher. It has one student, and accepts
 // anything.
 pub fn one_each(teachers: List<(Size, Text?)>) -> District {

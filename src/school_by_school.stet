@@ -1,12 +1,8 @@
 // Joins the teachers who fit among the books that are at their school, or that a plan leaves there.
 // That takes no more shipping or buying, and unlike the annealing, it can't miss an exact fit.
-import ./teacher_by_teacher
 import ./alone
-import ./bundles { Merger }
 import ./district { Class, District, Edition }
 import ./plan { Delivery }
-import ./routing
-import ./search
 import ./teachers
 
 // A teacher who doesn't fit, and how many copies their school would lack.
@@ -20,7 +16,7 @@ pub fn improve(district: District, deliveries: [Delivery], edit editions: [Size]
     stock_after(district, deliveries),
     edit editions,
     (school, own, edit chosen) => {
-      for misfit in improve_school(school, edit chosen) {
+      for misfit in join_those_who_fit(school, edit chosen) {
         misfits.push(Misfit { ..misfit, teacher: own[misfit.teacher] })
       }
     },
@@ -29,29 +25,8 @@ pub fn improve(district: District, deliveries: [Delivery], edit editions: [Size]
   misfits
 }
 
-// Where no book may move, each school is a problem of its own. Every school has to be able to
-// supply `editions` itself, and can supply the result too.
-pub fn at_home(district: District, take editions: List<Size>) -> List<Size> {
-  each_school(district, district.usable, edit editions, (school, _, edit chosen) => {
-    leaders = teachers.leaders(school)
-    joinable = teachers.joinable(leaders)
-    if joinable.size <= teachers.few {
-      try_largest_sets_first(school, leaders, edit chosen)
-    } else {
-      _ = improve_school(school, edit chosen)
-    }
-
-    // A large school's fit can be missed, but not if it only takes one teacher's classes.
-    start = routing.outline_of(chosen, [])
-    joined = teacher_by_teacher.run(school, leaders, :nothing_moves, start, :join)
-    chosen = search.editions_of(school, joined)
-  })
-
-  editions
-}
-
 // Passes each school by itself, its classes' positions in the district, and their editions.
-fn each_school(
+pub fn each_school(
   district: District,
   stock: [List<Size>],
   edit editions: [Size],
@@ -66,14 +41,8 @@ fn each_school(
   }
 }
 
-fn try_largest_sets_first(school: District, leaders: [Size], edit editions: List<Size>) {
-  already = teachers.unsplit_leaders(leaders, editions).size
-  for set in teachers.every_set(teachers.joinable(leaders)).sorted_by(set => -set.size) {
-    if set.size <= already or try_keeping(school, leaders, set, edit editions) == 0 { return }
-  }
-}
-
-fn improve_school(school: District, edit editions: List<Size>) -> List<Misfit> {
+// Goes through the teachers who are split at a school that stands by itself.
+pub fn join_those_who_fit(school: District, edit editions: List<Size>) -> List<Misfit> {
   leaders = teachers.leaders(school)
   var misfits = List<Misfit>()
   for teacher in teachers.split_leaders(leaders, editions) {
@@ -87,10 +56,14 @@ fn improve_school(school: District, edit editions: List<Size>) -> List<Misfit> {
 
 // Returns how many copies the school would lack with these teachers kept together. If that's none,
 // it changes the editions to do so.
-fn try_keeping(school: District, leaders: [Size], kept: [Size], edit editions: List<Size>) -> Int {
-  merger = Merger(school, teachers.only(leaders, kept))
-  tried = alone.improve(merger.merged, merger.by_bundle(editions))
-  if tried.lacks_nothing() { editions = merger.by_class(tried.editions) }
+pub fn try_keeping(
+  school: District,
+  leaders: [Size],
+  kept: [Size],
+  edit editions: List<Size>,
+) -> Int {
+  tried = alone.improve_together(school, teachers.only(leaders, kept), editions)
+  if tried.lacks_nothing() { editions = tried.editions }
   tried.bill.copies
 }
 

@@ -1,14 +1,11 @@
 // Searches for the cheapest plan that keeps each teacher's classes together. The rules on what a
 // plan may cost outrank that, so teachers are split if that plan would break one.
 import ./alone { Unshipped }
-import ./bundles { Merger }
+import ./at_home
 import ./fewest_split
 import ./district { District }
-import ./draft
 import ./limit { Limit }
 import ./plan { Delivery }
-import ./school_by_school
-import ./routing { Outline }
 import ./rules
 import ./search { Effort, Found }
 import ./teachers
@@ -31,7 +28,7 @@ pub fn run(
   // No joinable teacher is split, unless the plan that was found for keeping them all breaks a
   // rule. Where no book may move, that's because some school would lack copies.
   claim rules.keeps_together(district, result.deliveries)
-    or (unshipped.lacks_nothing() and join_at_home returned none)
+    or (unshipped.lacks_nothing() and at_home.join_everyone returned none)
     or any search.run_merged(_, _, _, _, _) returned joined {
       cost = rules.cost(district, joined.deliveries)
       rules.keeps_together(district, joined.deliveries)
@@ -45,8 +42,7 @@ pub fn run(
 
   leaders = teachers.leaders(district)
   if unshipped.lacks_nothing() {
-    deliveries = join_at_home(district, leaders, start)
-      else draft.of(district, school_by_school.at_home(district, unshipped.editions)).deliveries()
+    deliveries = at_home.make_plan(district, leaders, start.editions, unshipped)
     return Found { deliveries, by_copy: deliveries }
   }
 
@@ -65,17 +61,6 @@ pub fn run(
   rivals.push(by_copy)
   deliveries = within(district, leaders, joined.deliveries, rivals, unshipped, effort)
   Found { ..joined, deliveries, by_copy }
-}
-
-// Keeps every teacher together with just the books at their school, if those are found to be
-// enough.
-fn join_at_home(district: District, leaders: [Size], start: Outline) -> List<Delivery>? {
-  claim if result is some(deliveries) { bundles.follows(deliveries, leaders) }
-
-  merger = Merger(district, leaders)
-  joined = alone.improve(merger.merged, merger.by_bundle(start.editions))
-  if not joined.lacks_nothing() { return none }
-  merger.share_out(draft.of(merger.merged, joined.editions).deliveries())
 }
 
 // Returns `joined`, unless it's worse than one of the `rivals` or than going without shipping.
