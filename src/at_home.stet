@@ -3,10 +3,9 @@
 import ./alone { Unshipped }
 import ./bundles
 import ./district { District }
+import ./outlines
 import ./plan { Delivery }
-import ./routing
 import ./school_by_school
-import ./search
 import ./teacher_by_teacher
 import ./teachers
 
@@ -53,9 +52,9 @@ fn join_most_at(school: District, edit editions: List<Size>) {
   }
 
   // A large school's fit can be missed, but not if it only takes one teacher's classes.
-  start = routing.outline_of(editions, [])
+  start = outlines.of(editions, [])
   joined = teacher_by_teacher.run(school, leaders, :nothing_moves, start, :join)
-  editions = search.editions_of(school, joined)
+  editions = outlines.editions_of(school, joined)
 }
 
 fn try_largest_sets_first(school: District, leaders: [Size], edit editions: List<Size>) {

@@ -5,7 +5,8 @@
 import ./district { District }
 import ./draft { Draft }
 import ./exhaustive
-import ./routing { Outline }
+import ./outlines { Outline }
+import ./routing
 import ./rules
 import ./supply
 import ./trips { Trip }
@@ -77,7 +78,7 @@ fn Search.explore(edit self, case: District, lightest: Draft, paid: Int) -> Case
   if paid + lightest.weight() >= @weight { return :whole }
 
   needed = trips.needed(case, lightest.deliveries())
-  found = routing.without_losses(@district, routing.outline_of(lightest.all(), needed))
+  found = routing.without_losses(@district, outlines.of(lightest.all(), needed))
   @work_left -= found.work() + work_to_set_up(case)
   if found.weight() < @weight { (@best, @weight) = (found.outline(), found.weight()) }
   if paid + lightest.weight() >= @weight { return :whole }

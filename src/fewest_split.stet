@@ -1,12 +1,13 @@
 // Chooses which teachers' classes to keep together, where the rules leave no room for all of them.
-import ./teacher_by_teacher { Aim }
 import ./alone { Unshipped }
+import ./budgets { Effort }
 import ./district { District }
 import ./limit { Limit }
+import ./outlines { Outline }
 import ./plan { Delivery }
 import ./school_by_school
-import ./routing { Outline }
-import ./search { Effort }
+import ./search
+import ./teacher_by_teacher { Aim }
 import ./teachers
 
 // A *trial* searches for a plan that keeps one set of teachers together. There are enough of them
@@ -33,7 +34,7 @@ pub fn find(
   effort: Effort,
 ) -> List<Delivery> {
   joinable = teachers.joinable(leaders)
-  (are_few, trial_effort) = (joinable.size <= teachers.few, effort.ceil_div(10))
+  (are_few, trial_effort) = (joinable.size <= teachers.few, budgets.reduced(effort))
 
   // With many teachers, this plan is only a start, so the full effort is saved for a later one.
   first_effort = if are_few { effort } else { trial_effort }
@@ -65,21 +66,21 @@ pub fn find(
 
 fn Compromise.try_every_set(edit self, joinable: [Size]) {
   for set in teachers.every_set(joinable)[1..] {
-    _ = @consider(@trial(set, search.start_from(@district, @best), @effort))
+    _ = @consider(@trial(set, outlines.of_plan(@district, @best), @effort))
   }
 }
 
 // Begins with the teachers who cost nothing to keep together. Of the rest, it tries to add ever
 // smaller batches, and at last one at a time.
 fn Compromise.try_easiest_first(edit self) {
-  var start = search.start_from(@district, @best)
+  var start = outlines.of_plan(@district, @best)
   misfits = school_by_school.improve(@district, @best, edit start.editions)
   _ = @consider(@trial(teachers.unsplit_leaders(@leaders, start.editions), start, @effort))
 
   var waiting = misfits.sorted_by(misfit => misfit.lacking).map(misfit => misfit.teacher)
   var batch_size = waiting.size
   for _ in 1..most_trials {
-    start = search.start_from(@district, @best)
+    start = outlines.of_plan(@district, @best)
     kept = Set.of(teachers.unsplit_leaders(@leaders, start.editions))
     waiting.retain(teacher => not kept.has(teacher))
     if waiting.is_empty() { return }
@@ -94,7 +95,7 @@ fn Compromise.try_easiest_first(edit self) {
 
 // Comes from the other end, which is nearer if just a few teachers are too dear.
 fn Compromise.try_dearest_out(edit self, joined: [Delivery], effort: Effort) {
-  start = search.start_from(@district, @adjusted(joined, :split))
+  start = outlines.of_plan(@district, @adjusted(joined, :split))
   @join_one_by_one(@trial(teachers.unsplit_leaders(@leaders, start.editions), start, effort))
 }
 
@@ -103,7 +104,7 @@ fn Compromise.try_all_but_one(edit self, joinable: [Size]) {
   if @score(@best).0 != 2 or joinable.size > most_trials { return }
   for left_out in joinable {
     kept = joinable.filter(teacher => teacher != left_out)
-    _ = @consider(@trial(kept, search.start_from(@district, @best), @effort))
+    _ = @consider(@trial(kept, outlines.of_plan(@district, @best), @effort))
   }
 }
 
@@ -112,7 +113,7 @@ fn Compromise.join_one_by_one(edit self, deliveries: [Delivery]) {
 }
 
 fn Compromise.adjusted(self, deliveries: [Delivery], aim: Aim) -> List<Delivery> {
-  start = search.start_from(@district, deliveries)
+  start = outlines.of_plan(@district, deliveries)
   teacher_by_teacher.run(@district, @leaders, @limit, start, aim)
 }
 
@@ -131,6 +132,6 @@ fn Compromise.consider(edit self, found: [Delivery]) -> Bool {
 
 // A lower score is better.
 fn Compromise.score(self, deliveries: [Delivery]) -> (Int, Int, Int) {
-  split = teachers.split_leaders(@leaders, search.editions_of(@district, deliveries))
+  split = teachers.split_leaders(@leaders, outlines.editions_of(@district, deliveries))
   (split.size, plan.cost(@district, deliveries).total(), plan.copies_moved(@district, deliveries))
 }

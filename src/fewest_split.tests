@@ -8,7 +8,7 @@ import ./samples {
 import ./second_solver { best_score_together, joinable_teachers }
 
 fn find_within(district: District, cents: Int, effort: Effort) -> List<Delivery> {
-  (leaders, start) = (teachers.leaders(district), search.start_from(district, []))
+  (leaders, start) = (teachers.leaders(district), outlines.of_plan(district, []))
   joined = search.run_merged(district, leaders, start, 1).deliveries
   unshipped = alone.improve(district, start.editions)
   find(district, leaders, :cents(cents), joined, start, unshipped, effort)
@@ -104,10 +104,10 @@ test "no teacher is left split who could be joined by changing only their own cl
   set_time_limit(120s)
   settled = settled_district(seed, if choices > 8 { 2 } else { schools }, 3, choices)
   district = in_pairs(if is_short { with_more_students(settled, seed) } else { settled })
-  bill = alone.improve(district, search.editions_of(district, [])).bill
+  bill = alone.improve(district, outlines.editions_of(district, [])).bill
 
   deliveries = make_plan(district, [], 0).deliveries
-  (editions, leaders) = (search.editions_of(district, deliveries), teachers.leaders(district))
+  (editions, leaders) = (outlines.editions_of(district, deliveries), teachers.leaders(district))
   for teacher in teachers.split_leaders(leaders, editions) {
     own = List.filled_by(leaders.size, class => class).filter(class => leaders[class] == teacher)
     for edition in 0..3 {

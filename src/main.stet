@@ -5,12 +5,12 @@ import cli
 import glue
 import io
 import system
+import ./budgets { Effort }
 import ./district
 import ./inventory
 import ./old_module { OldModule }
 import ./planner
 import ./report
-import ./search { Effort }
 
 // report.text only takes a plan that keeps the rules, and nothing else is written out as one.
 claim before io.write_stdout(output) {

@@ -1,9 +1,10 @@
 // Makes the new plan. Nothing is proved about the search, so its answer is checked here.
 import ./alone
+import ./budgets { Effort }
 import ./district { District }
+import ./outlines
 import ./plan { Delivery }
 import ./rules
-import ./search { Effort }
 import ./together
 import ./trips
 
@@ -36,7 +37,7 @@ pub fn make_plan(district: District, old_plan: [Delivery], effort: Effort) -> An
 
   claim result.is_cheapest or rules.cost(district, result.deliveries) > 0
 
-  unshipped = alone.improve(district, search.editions_of(district, old_plan))
+  unshipped = alone.improve(district, outlines.editions_of(district, old_plan))
   found = together.run(district, old_plan, unshipped, effort)
 
   if not plan.fits(district, found.deliveries)

@@ -2,7 +2,7 @@
 // is *settled* if it has classes and can supply them itself. A search of the whole district seldom
 // hits on an exact fit at all of those at once, but a search of the remainder can't disturb them.
 import ./district { Class, District }
-import ./routing { Outline }
+import ./outlines { Outline }
 
 // How many settled schools near each short one may choose their editions again.
 const neighbor_count = 2

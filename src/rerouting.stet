@@ -3,7 +3,8 @@
 import random
 import ./annealing
 import ./district { District }
-import ./routing { Outline, Routing }
+import ./outlines { Outline }
+import ./routing { Routing }
 import ./supply
 import ./trips
 

@@ -3,19 +3,10 @@ import ./annealing { Choices }
 import ./district { District }
 import ./draft
 import ./flow { Flow }
+import ./outlines { Outline }
 import ./plan { Delivery }
 import ./supply
 import ./trips { Trip }
-
-// All that has to be chosen, since the shipments follow from it.
-pub data Outline {
-  editions: List<Size>,  // by class
-  trips: List<(Size, Size)>,
-}
-
-pub fn outline_of(editions: [Size], listed: [Trip]) -> Outline {
-  Outline { editions, trips: listed.map(trip => (trip.from, trip.to)) }
-}
 
 pub type Routing {
   pub readonly district: read District,
@@ -57,7 +48,7 @@ pub fn without_losses(district: District, outline: Outline) -> Routing {
   loop {
     kept = trips.needed(district, routing.deliveries()).filter(trip => trip.pays())
     if kept.size == routing.trip_count { return routing }
-    routing = Routing(district, outline_of(outline.editions, kept))
+    routing = Routing(district, outlines.of(outline.editions, kept))
   }
 }
 

@@ -1,47 +1,26 @@
 // Searches for the cheapest plan. Nothing is proved about the plan, so the planner checks it.
 import ./alone { Unshipped }
 import ./annealing
+import ./budgets { Effort }
 import ./bundles { Merger }
 import ./cases { Cases }
 import ./cheapest
 import ./district { District }
 import ./draft { Draft }
 import ./exhaustive
+import ./outlines { Outline }
 import ./plan { Delivery }
 import ./remainders
 import ./rerouting
-import ./routing { Outline }
+import ./routing
 import ./rules
 import ./sketch { Sketch }
-import ./trips { Trip }
-
-// How long to search for, as a percentage of the usual.
-pub type Effort = Int where 0 <= it <= 1_000_000
+import ./trips
 
 pub data Found {
   deliveries: List<Delivery>,
   by_copy: List<Delivery>,  // the plan that's made without trip charges
   least_cost: Int? = none,  // if it's confirmed, of the plans that were searched
-}
-
-pub fn start_from(district: District, deliveries: [Delivery]) -> Outline {
-  needed = if district.trip_charges is none {
-    List<Trip>()
-  } else {
-    trips.needed(district, deliveries)
-  }
-
-  routing.outline_of(editions_of(district, deliveries), needed)
-}
-
-// For each class, the accepted edition that a plan gives it most of. The plan needn't be valid.
-pub fn editions_of(district: District, deliveries: [Delivery]) -> List<Size> {
-  var copies = List.filled(district.classes.size, List.filled(district.editions.size, 0))
-  for delivery in deliveries { copies[delivery.class][delivery.edition] += delivery.copies }
-  List.filled_by(district.classes.size, class => {
-    district.classes[class].accepts.max_by(edition => copies[class][edition])
-      else panic("a class accepts at least one edition")
-  })
 }
 
 // The plan is no worse than `start`, than going without shipping, or than the best
@@ -71,7 +50,7 @@ data Fallbacks { by_copy: List<List<Size>>, with_trips: List<Outline> }
 
 // At first there's just going without shipping.
 fn Fallbacks.new(alone_editions: [Size]) -> Fallbacks {
-  Fallbacks { by_copy: [alone_editions], with_trips: [routing.outline_of(alone_editions, [])] }
+  Fallbacks { by_copy: [alone_editions], with_trips: [outlines.of(alone_editions, [])] }
 }
 
 // Adds a plan for each remainder. Unless that's small, it only gets a tenth of the effort.
@@ -79,10 +58,10 @@ fn find_fallbacks(district: District, alone_editions: [Size], effort: Effort) ->
   var fallbacks = Fallbacks(alone_editions)
   for remainder in remainders.all_of(district, alone_editions) {
     (rest, start) = (remainder.district, remainder.start())
-    share = if remainder.is_small() { effort } else { effort.ceil_div(10) }
+    share = if remainder.is_small() { effort } else { budgets.reduced(effort) }
     found = run_with(rest, start, Fallbacks(start.editions), share, should_confirm: false)
-    fallbacks.by_copy.push(remainder.put_back(start_from(rest, found.by_copy)).editions)
-    fallbacks.with_trips.push(remainder.put_back(start_from(rest, found.deliveries)))
+    fallbacks.by_copy.push(remainder.put_back(outlines.of_plan(rest, found.by_copy)).editions)
+    fallbacks.with_trips.push(remainder.put_back(outlines.of_plan(rest, found.deliveries)))
   }
 
   fallbacks
@@ -100,11 +79,11 @@ fn run_with(
 
   // A draft knows nothing of trips.
   var drafted = best_draft(district, start.editions, fallbacks.by_copy, effort)
-  var is_finished = exhaustive.improve(edit drafted, exhaustive_budget / 100 * effort)
+  var is_finished = exhaustive.improve(edit drafted, budgets.for_exhausting(effort))
   by_copy = drafted.deliveries()
   var deliveries = by_copy, searched: Cases? = none
   if district.trip_charges is not none {
-    ignoring_trips = routing.outline_of(drafted.all(), trips.needed(district, by_copy))
+    ignoring_trips = outlines.of(drafted.all(), trips.needed(district, by_copy))
     starts = [ignoring_trips, start] + fallbacks.with_trips
     (deliveries, searched) = plan_with_trips(drafted, is_finished, starts, effort)
     is_finished = searched is not none
@@ -160,22 +139,22 @@ fn plan_with_trips(
   effort: Effort,
 ) -> (List<Delivery>, Cases?) {
   district = drafted.district
-  quick_budget = district.schools.size * rerouting_per_school
+  quick_budget = budgets.for_quick_rerouting(district)
   var outline = rerouting.improve(district, lightest_of(district, starts), quick_budget)
   var searched: Cases? = none
   if is_lightest {
-    searched = cases.improve(drafted, edit outline, exhaustive_budget / 100 * effort)
+    searched = cases.improve(drafted, edit outline, budgets.for_exhausting(effort))
   }
 
   if searched is none {
-    outline = rerouting.improve(district, outline, rerouting_budget(district) / 100 * effort)
+    outline = rerouting.improve(district, outline, budgets.for_rerouting(district, effort))
   }
 
   (routing.without_losses(district, outline).deliveries(), searched)
 }
 
-fn lightest_of(district: District, outlines: [Outline]) -> Outline {
-  routings = outlines.map(outline => routing.without_losses(district, outline))
+fn lightest_of(district: District, starts: [Outline]) -> Outline {
+  routings = starts.map(outline => routing.without_losses(district, outline))
   (routings.min_by(each => each.weight()) else panic("there's an outline")).outline()
 }
 
@@ -191,7 +170,7 @@ fn best_draft(
   if least_weights.find(0) is some(at) { return draft.of(district, fallbacks[at]) }
 
   var best = first_draft(district, old_editions)
-  annealing.improve(district, edit best, annealing_budget(district) / 100 * effort)
+  annealing.improve(district, edit best, budgets.for_annealing(district, effort))
   for at, editions in fallbacks {
     if best.weight() <= least_weights[at] { continue }
 
@@ -211,7 +190,7 @@ fn best_draft(
 fn first_draft(district: District, old_editions: [Size]) -> Draft {
   var rough = Sketch(district, old_editions)
   least_old_weight = rough.weight()
-  annealing.improve(district, edit rough, open_class_count(district) * sketching_per_class)
+  annealing.improve(district, edit rough, budgets.for_sketching(district))
   sketched = draft.of(district, rough.all())
 
   // A large draft takes many seconds to solve, and never weighs less than its sketch.
@@ -219,24 +198,3 @@ fn first_draft(district: District, old_editions: [Size]) -> Draft {
   kept = draft.of(district, old_editions)
   if sketched.weight() < kept.weight() { sketched } else { kept }
 }
-
-// Budgets are in the units of Draft.work, of which a processor does about a billion a second.
-const exhaustive_budget = 1_000_000_000
-const most_annealing = 60_000_000_000
-const sketching_per_class = 1000 * annealing.work_per_move
-const rerouting_per_school = 1_000_000  // for a quick pass, at any effort
-
-// Each class that has a choice needs its share of the moves, and a move takes longer when there are
-// more schools.
-fn annealing_budget(district: District) -> Int {
-  min(open_class_count(district) * (district.schools.size + 50) * 100_000, most_annealing)
-}
-
-// It's tied to the annealing's, so that trips can't multiply a large district's time. A small one
-// gets up to two seconds more.
-fn rerouting_budget(district: District) -> Int {
-  annealing_budget(district)
-    + min((open_class_count(district) + district.schools.size) * 25_000_000, 2_000_000_000)
-}
-
-fn open_class_count(district: District) -> Size { exhaustive.open_classes(district).size }

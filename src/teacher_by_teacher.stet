@@ -5,8 +5,9 @@ import ./annealing { Choices }
 import ./district { District }
 import ./draft
 import ./limit { Limit }
+import ./outlines { Outline }
 import ./plan { Delivery }
-import ./routing { Outline, Routing }
+import ./routing { Routing }
 import ./teachers
 
 pub type Aim =

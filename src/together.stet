@@ -2,12 +2,14 @@
 // plan may cost outrank that, so teachers are split if that plan would break one.
 import ./alone { Unshipped }
 import ./at_home
-import ./fewest_split
+import ./budgets { Effort }
 import ./district { District }
+import ./fewest_split
 import ./limit { Limit }
+import ./outlines
 import ./plan { Delivery }
 import ./rules
-import ./search { Effort, Found }
+import ./search { Found }
 import ./teachers
 
 pub fn run(
@@ -37,7 +39,7 @@ pub fn run(
           or (district.trip_charges is not none and cost > rules.cost(district, result.by_copy)))
     }
 
-  start = search.start_from(district, old_plan)
+  start = outlines.of_plan(district, old_plan)
   if not teachers.has_joinable(district) { return search.run(district, start, unshipped, effort) }
 
   leaders = teachers.leaders(district)
@@ -81,6 +83,6 @@ fn within(
   if limit.allows(district, joined) { return joined }
 
   cheapest = rivals.min_by(rival => plan.cost(district, rival).total()) else joined
-  start = search.start_from(district, cheapest)
+  start = outlines.of_plan(district, cheapest)
   fewest_split.find(district, leaders, limit, joined, start, unshipped, effort)
 }
