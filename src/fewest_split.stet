@@ -1,6 +1,7 @@
 // Chooses which teachers' classes to keep together, where the rules leave no room for all of them.
 import ./alone { Unshipped }
 import ./budgets { Effort }
+import ./bundled_search
 import ./district { District }
 import ./limit { Limit }
 import ./outlines { Outline }
@@ -120,7 +121,7 @@ fn Compromise.adjusted(self, deliveries: [Delivery], aim: Aim) -> List<Delivery>
 // Searches for a plan that keeps these teachers together. It may break the limit.
 fn Compromise.trial(self, kept: [Size], start: Outline, effort: Effort) -> List<Delivery> {
   leaders = teachers.only(@leaders, kept)
-  search.run_merged(@district, leaders, start, effort, should_confirm: false).deliveries
+  bundled_search.run(@district, leaders, start, effort, should_confirm: false).deliveries
 }
 
 // Returns whether the plan is the new best.

@@ -9,7 +9,7 @@ import ./second_solver { best_score_together, joinable_teachers }
 
 fn find_within(district: District, cents: Int, effort: Effort) -> List<Delivery> {
   (leaders, start) = (teachers.leaders(district), outlines.of_plan(district, []))
-  joined = search.run_merged(district, leaders, start, 1).deliveries
+  joined = bundled_search.run(district, leaders, start, 1).deliveries
   unshipped = alone.improve(district, start.editions)
   find(district, leaders, :cents(cents), joined, start, unshipped, effort)
 }

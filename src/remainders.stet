@@ -1,8 +1,10 @@
 // Cuts a district down to what's left to plan if most of its schools keep their editions. A school
 // is *settled* if it has classes and can supply them itself. A search of the whole district seldom
 // hits on an exact fit at all of those at once, but a search of the remainder can't disturb them.
+import ./budgets { Effort }
 import ./district { Class, District }
 import ./outlines { Outline }
+import ./stages { Fallback }
 
 // How many settled schools near each short one may choose their editions again.
 const neighbor_count = 2
@@ -56,7 +58,7 @@ pub fn all_of(district: District, editions: [Size]) -> List<Remainder> {
 }
 
 // With up to three editions, the usual effort is sure to find such a remainder's cheapest plan.
-pub fn Remainder.is_small(self) -> Bool { @schools.size <= 4 and @classes.size <= 8 }
+fn Remainder.is_small(self) -> Bool { @schools.size <= 4 and @classes.size <= 8 }
 
 // A settled school is left out, unless it has `spares`. It's then a store that holds just those.
 fn Remainder.new(
@@ -96,13 +98,19 @@ fn between(schools: [Size], prices: [List<Size>]) -> List<List<Size>> {
   schools.map(one => schools.map(other => prices[one][other]))
 }
 
-// The remainder's way of going without shipping.
-pub fn Remainder.start(self) -> Outline {
-  Outline { editions: @classes.map(class => @editions[class]), trips: [] }
+// Searches the remainder as a district of its own, and returns what that means for the whole one.
+pub fn Remainder.search(self, effort: Effort) -> Fallback {
+  own = stages.without_shipping(@classes.map(class => @editions[class]))
+  share = if @is_small() { effort } else { budgets.reduced(effort) }
+  found = stages.run(@district, own.with_trips, [own], share)
+  Fallback {
+    by_copy: @put_back(outlines.of_plan(@district, found.by_copy)).editions,
+    with_trips: @put_back(outlines.of_plan(@district, found.deliveries)),
+  }
 }
 
 // Turns an outline for the remainder into one for the whole district.
-pub fn Remainder.put_back(self, outline: Outline) -> Outline {
+fn Remainder.put_back(self, outline: Outline) -> Outline {
   var editions = @editions
   for at, class in @classes { editions[class] = outline.editions[at] }
   Outline { editions, trips: outline.trips.map(((one, other)) => (@schools[one], @schools[other])) }

@@ -3,6 +3,7 @@
 import ./alone { Unshipped }
 import ./at_home
 import ./budgets { Effort }
+import ./bundled_search
 import ./district { District }
 import ./fewest_split
 import ./limit { Limit }
@@ -31,7 +32,7 @@ pub fn run(
   // rule. Where no book may move, that's because some school would lack copies.
   claim rules.keeps_together(district, result.deliveries)
     or (unshipped.lacks_nothing() and at_home.join_everyone returned none)
-    or any search.run_merged(_, _, _, _, _) returned joined {
+    or any bundled_search.run(_, _, _, _, _) returned joined {
       cost = rules.cost(district, joined.deliveries)
       rules.keeps_together(district, joined.deliveries)
         and (cost > unshipped.bill.cents
@@ -48,7 +49,7 @@ pub fn run(
     return Found { deliveries, by_copy: deliveries }
   }
 
-  joined = search.run_merged(district, leaders, start, effort)
+  joined = bundled_search.run(district, leaders, start, effort)
   var rivals = List<List<Delivery>>()
   if plan.faults(district, old_plan).is_empty() { rivals.push(old_plan) }
 
