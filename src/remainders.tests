@@ -21,8 +21,14 @@ fn six_schools() -> District {
   }
 }
 
+// The remainders that are worth searching, if each class has the first edition.
+fn districts_from(whole: District) -> List<District> {
+  editions = List.filled(whole.classes.size, Size(0))
+  worth_searching(whole, editions).map(each => each.as_district())
+}
+
 test "the remainders take in the schools that aren't settled, then spare copies, then neighbors" {
-  districts = all_of(six_schools(), [0, 0, 0, 0, 0, 0]).map(each => copy each.district)
+  districts = districts_from(six_schools())
   expect districts.map(each => each.schools.join("")) == ["13", "134", "01234"]
   expect districts.map(each => each.classes.map(class => class.school)) == [[0], [0], [0, 1, 2]]
   expect districts[1].usable == [[0, 0], [0, 5], [0, 1]]
@@ -30,7 +36,9 @@ test "the remainders take in the schools that aren't settled, then spare copies,
 }
 
 test "a remainder's outline is put back among the settled schools' editions" {
-  remainders = all_of(with_trip_charge(six_schools(), 100), [0, 0, 0, 1, 0, 0])
+  district = with_trip_charge(six_schools(), 100)
+  editions: List<Size> = [0, 0, 0, 1, 0, 0]
+  remainders = worth_searching(district, editions)
   expect remainders[0].put_back(Outline { editions: [1], trips: [(0, 1)] })
     == Outline { editions: [0, 1, 0, 1, 0, 0], trips: [(1, 3)] }
 }
@@ -38,5 +46,5 @@ test "a remainder's outline is put back among the settled schools' editions" {
 test "where books are plentiful, only a small remainder is worth a search" {
   stock = six_schools().usable.map(row => row.map(copies => Size(2 * copies)))
   district = District { ..six_schools(), owned: stock, usable: stock }
-  expect all_of(district, [0, 0, 0, 0, 0, 0]).map(each => each.district.schools.join("")) == ["13"]
+  expect districts_from(district).map(each => each.schools.join("")) == ["13"]
 }

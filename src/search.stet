@@ -29,7 +29,7 @@ pub fn run(
   claim if district.trip_charges is none { result.deliveries == result.by_copy }
 
   var fallbacks: List<Fallback> = [stages.without_shipping(unshipped.editions)]
-  for remainder in remainders.all_of(district, unshipped.editions) {
+  for remainder in remainders.worth_searching(district, unshipped.editions) {
     fallbacks.push(remainder.search(effort))
   }
 
