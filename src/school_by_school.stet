@@ -8,8 +8,13 @@ import ./teachers
 // A teacher who doesn't fit, and how many copies their school would lack.
 pub data Misfit { teacher: Size, lacking: Int }
 
-// `editions` begin as the plan's. A teacher who's together stays so.
-pub fn improve(district: District, deliveries: [Delivery], edit editions: [Size]) -> List<Misfit> {
+// Joins those who fit once the plan is carried out. `editions` begin as the plan's, and a teacher
+// who's together stays so.
+pub fn join_after(
+  district: District,
+  deliveries: [Delivery],
+  edit editions: [Size],
+) -> List<Misfit> {
   var misfits = List<Misfit>()
   each_school(
     district,
