@@ -1,26 +1,15 @@
 // Improves a choice of editions by simulated annealing. It tries small changes at random, and at
 // first keeps some that make things worse, since a better plan often lies behind a worse one.
 import random
+import ./choices { Choices }
 import ./district { District }
 import ./supply
-
-// An edition for each class, and what that weighs. A Draft's weight is exact, and a Sketch's is
-// rough but quick. draft.stet says what the members mean.
-pub trait Choices {
-  all(self) -> List<Size>  // by class
-  edition_of(self, class: Size) -> Size
-  weight(self) -> Int
-  work(self) -> Int
-  marginal_weight(self, class: Size, edition: Size) -> Int
-  change(edit self, class: Size, edition: Size)
-  trade(edit self, one: Size, other: Size)
-}
 
 // One class takes another edition, or two classes trade theirs. When an edition is scarce, only a
 // trade avoids buying a whole set.
 pub type Move = change(class: Size, edition: Size) | trade(Size, Size)
 
-// What picking a move is counted as, in the units of Draft.work.
+// What picking a move is counted as, in the units of Choices.work.
 pub const work_per_move = 100
 
 // Replaces the choices with the lightest that are found within `budget` work.

@@ -1,5 +1,5 @@
 // A choice of editions for some or all of the classes, with the cheapest shipments for that choice.
-import ./annealing { Choices }
+import ./choices { Choices }
 import ./district { District }
 import ./floor { Rent, Rents }
 import ./plan { Delivery, Source }
@@ -99,33 +99,20 @@ pub Draft is Choices {
     @editions[class] else panic("the class has been given an edition")
   }
 
-  // The lighter of two drafts costs less, or else costs the same and moves fewer books.
   fn weight(self) -> Int { @supplies.sum(supply => supply.weight) }
-
-  // Stands in for the time spent, so that a district gets the same plan on every machine.
   fn work(self) -> Int { @supplies.sum(supply => supply.work) }
 
-  // Giving a class this edition adds at least this weight, and taking it away saves at most this.
-  // The bounds for several changes can be added together.
   fn marginal_weight(self, class: Size, edition: Size) -> Int {
     wanted = @district.classes[class]
     wanted.students * @supplies[edition].marginal_weight(wanted.school)
   }
 
-  // Two classes trade editions.
   fn trade(edit self, one: Size, other: Size) {
     (first, second) = (@edition_of(one), @edition_of(other))
-    school = @district.classes[one].school
-    if school != @district.classes[other].school {
-      @choose(one, second)
-      return @choose(other, first)
-    }
+    choices.trade_demand(@district, one, first, other, second, (edition, school, change) => {
+      @supplies[edition].change_demand(school, change)
+    })
 
-    // Within a school, only the difference in their sizes has to be shipped.
-    difference = @district.classes[one].students - @district.classes[other].students
-    (shrinking, growing) = if difference > 0 { (first, second) } else { (second, first) }
-    @supplies[shrinking].change_demand(school, -difference.abs())
-    @supplies[growing].change_demand(school, difference.abs())
     @editions.swap(one, other)
   }
 }

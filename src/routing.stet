@@ -1,5 +1,5 @@
 // A choice of editions and of trips, with the cheapest shipments for that choice.
-import ./annealing { Choices }
+import ./choices { Choices }
 import ./district { District }
 import ./draft
 import ./flow { Flow }
@@ -108,17 +108,10 @@ pub Routing is Choices {
 
   fn trade(edit self, one: Size, other: Size) {
     (first, second) = (@editions[one], @editions[other])
-    school = @district.classes[one].school
-    if school != @district.classes[other].school {
-      @change(one, second)
-      return @change(other, first)
-    }
+    choices.trade_demand(@district, one, first, other, second, (edition, school, change) => {
+      @flows[edition].change_demand(school, change)
+    })
 
-    // Within a school, only the difference in their sizes has to be shipped.
-    difference = @district.classes[one].students - @district.classes[other].students
-    (shrinking, growing) = if difference > 0 { (first, second) } else { (second, first) }
-    @flows[shrinking].change_demand(school, -difference.abs())
-    @flows[growing].change_demand(school, difference.abs())
     @editions.swap(one, other)
   }
 }

@@ -1,7 +1,7 @@
 // A choice of editions, weighed as if every transfer had the district's lowest price. It then only
 // matters how many copies each school lacks, and how many the district does, so there are no
 // shipments to solve, and a change takes the same short time however many schools there are.
-import ./annealing { Choices }
+import ./choices { Choices }
 import ./district { District }
 import ./supply
 

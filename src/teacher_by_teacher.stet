@@ -1,7 +1,8 @@
 // Joins or splits one teacher at a time. Every other class keeps its edition, and no trip is added,
 // but the shipments and purchases are worked out again. Unlike the annealing, it misses no such
 // change.
-import ./annealing { Choices }
+import ./annealing
+import ./choices { Choices }
 import ./district { District }
 import ./draft
 import ./limit { Limit }
