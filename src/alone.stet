@@ -131,7 +131,7 @@ fn open_classes_and_stock(district: District, school: Size) -> (List<Size>, List
     }
 
     if class.school != school { continue }
-    if class.accepts.size > 1 { open.push(at) } else { stock[class.accepts[0]] -= class.students }
+    if class.has_a_choice() { open.push(at) } else { stock[class.accepts[0]] -= class.students }
   }
 
   (open, stock)

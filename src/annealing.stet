@@ -14,10 +14,7 @@ pub const work_per_move = 100
 
 // Replaces the choices with the lightest that are found within `budget` work.
 pub fn improve(district: District, edit choices: any Choices, budget: Int) {
-  open = List
-    .filled_by(district.classes.size, class => Size(class))
-    .filter(class => district.classes[class].accepts.size > 1)
-  by_school = open_by_school(district)
+  (open, by_school) = (district.open_classes(), district.open_by_school())
   if open.is_empty() { return }
 
   var rng = random.new(1), best = choices.all(), best_weight = choices.weight(), spent = 0
@@ -35,16 +32,6 @@ pub fn improve(district: District, edit choices: any Choices, budget: Int) {
   }
 
   for class, edition in best { choices.change(class, edition) }
-}
-
-// Each school's classes that have a choice.
-pub fn open_by_school(district: District) -> List<List<Size>> {
-  var by_school = List.filled(district.schools.size, List<Size>())
-  for class, wanted in district.classes {
-    if wanted.accepts.size > 1 { by_school[wanted.school].push(class) }
-  }
-
-  by_school
 }
 
 // How much weight the next move may add.

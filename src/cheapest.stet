@@ -45,7 +45,7 @@ pub fn confirm_cases(district: District, suggested: Cases, cost: Int) -> Bool {
 pub fn confirm(district: District, take draft: Draft, cost: Int) -> Bool {
   claim if result { rules.no_plan_costs_less(district, cost) }
 
-  open = exhaustive.open_classes(district)
+  open = exhaustive.branching_order(district)
   for class in open { draft.choose(class, none) }
   rules_out(district, List.filled(district.classes.size, none), cost, edit draft, open)
 }

@@ -187,6 +187,20 @@ fn numbered(class: inventory.Class, school: Size, listed: Inventory) -> Class {
 
 pub fn District.students(self) -> Int { @classes.sum(class => class.students) }
 
+pub fn Class.has_a_choice(self) -> Bool { @accepts.size > 1 }
+
+// A class is *open* if it has a choice of editions. These are in the district's order.
+pub fn District.open_classes(self) -> List<Size> {
+  List.filled_by(@classes.size, at => Size(at)).filter(at => @classes[at].has_a_choice())
+}
+
+// The same, listed by school.
+pub fn District.open_by_school(self) -> List<List<Size>> {
+  var by_school = List.filled(@schools.size, List<Size>())
+  for at in @open_classes() { by_school[@classes[at].school].push(at) }
+  by_school
+}
+
 // The most that a trip can cost, or one copy to buy or to send.
 fn District.highest_price(self) -> Int {
   var highest = 0

@@ -11,7 +11,7 @@ type Best { editions: List<Size?>, weight: Int }
 // whether the search finished, in which case there is no lighter one. It only looks for drafts that
 // weigh less than `below`.
 pub fn improve(edit draft: Draft, budget: Int, below: Int = Int.max_value()) -> Bool {
-  open = open_classes(draft.district)
+  open = branching_order(draft.district)
   if open.size > most_open_classes { return false }
 
   var best = Best { editions: draft.editions, weight: min(draft.weight(), below) }
@@ -21,15 +21,9 @@ pub fn improve(edit draft: Draft, budget: Int, below: Int = Int.max_value()) -> 
   is_finished
 }
 
-// The classes that have a choice. Large ones go first, since a bad choice for one shows soonest.
-pub fn open_classes(district: District) -> List<Size> {
-  var open = List<Size>()
-  for class, wanted in district.classes {
-    if wanted.accepts.size > 1 { open.push(class) }
-  }
-
-  open.sort_by(class => -district.classes[class].students)
-  open
+// The open classes. Large ones go first, since a bad choice for one shows soonest.
+pub fn branching_order(district: District) -> List<Size> {
+  district.open_classes().sorted_by(class => -district.classes[class].students)
 }
 
 // Tries the choices for the `open` classes, and returns false if the work passed `limit` first.

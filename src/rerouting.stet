@@ -17,7 +17,7 @@ pub fn improve(district: District, start: Outline, budget: Int) -> Outline {
 
   var current = Routing(district, start), best = copy start, best_weight = current.weight()
   var rng = random.new(1), spent = 0
-  open_by_school = annealing.open_by_school(district)
+  open_by_school = district.open_by_school()
   neighbors = List.filled_by(district.schools.size, school => nearest_first(district, school))
   (hottest, coldest) = temperatures(district, neighbors)
 
