@@ -44,7 +44,7 @@ pub fn accounts(district: District, plan: [Delivery], edition: Size) -> List<Acc
   // They're also those of the packing lists and purchases.
   claim every school, account in result {
     account.sent == rules.copies_sent(district, plan, :school(school), edition)
-      and account.bought == rules.copies_moved(district, plan, :bought, school, edition)
+      and account.bought == rules.copies_in_parcel(district, plan, :bought, school, edition)
   }
 
   var books = List.filled_by(district.schools.size, school => {
@@ -67,7 +67,7 @@ pub fn accounts(district: District, plan: [Delivery], edition: Size) -> List<Acc
     }
 
     invariant every school, account in books {
-      account.bought == rules.copies_moved(district, plan[..done], :bought, school, edition)
+      account.bought == rules.copies_in_parcel(district, plan[..done], :bought, school, edition)
     }
 
     if delivery.edition != edition { continue }

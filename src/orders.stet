@@ -43,7 +43,7 @@ pub spec fn are_parcels_from(
     and every receiver in 0..district.schools.size {
       every edition in 0..district.editions.size {
         copies_in(parcels, receiver, edition)
-          == rules.copies_moved(district, deliveries, source, receiver, edition)
+          == rules.copies_in_parcel(district, deliveries, source, receiver, edition)
       }
     }
 }
@@ -86,7 +86,7 @@ pub fn parcels_from(district: District, deliveries: [Delivery], source: Source) 
           entry.value
         } else {
           0
-        }) == rules.copies_moved(district, deliveries[..done], source, receiver, edition)
+        }) == rules.copies_in_parcel(district, deliveries[..done], source, receiver, edition)
       }
     }
 

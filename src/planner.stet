@@ -1,4 +1,6 @@
-// Makes the new plan. Nothing is proved about the search, so its answer is checked here.
+// Makes the new plan. The search's claims cover when its plan is confirmed and when it may split a
+// teacher. They don't say that the plan is valid or within the limits on cost, so that's checked
+// here.
 import ./alone
 import ./budgets { Effort }
 import ./district { District }

@@ -197,7 +197,7 @@ pub spec fn copies_bought(plan: [Delivery], edition: Int) -> Int {
 }
 
 // The copies of an edition that travel from a source to a school. A school's own copies don't.
-pub spec fn copies_moved(
+pub spec fn copies_in_parcel(
   district: District,
   plan: [Delivery],
   source: Source,
