@@ -1,4 +1,5 @@
-import ./samples { least_without_shipping, settled_district, with_more_students }
+import ./samples { settled_district, with_more_students }
+import ./slow_solvers { least_without_shipping }
 
 type EditionCount = Int where 1 <= it <= 5
 type FewChoices = Int where 0 <= it <= 6

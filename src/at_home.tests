@@ -1,10 +1,9 @@
 import ./bundles { Merger }
 import ./district { Class }
 import ./planner
-import ./samples {
-  in_pairs, least_without_shipping, settled_district, two_schools, with_trip_charges,
-}
+import ./samples { in_pairs, settled_district, two_schools, with_trip_charges }
 import ./second_solver { joinable_teachers }
+import ./slow_solvers { least_without_shipping }
 
 // Each teacher has two classes at North, of these sizes. South has no books.
 fn north(stock: List<Size>, sizes: List<(Int, Int)>) -> District {

@@ -1,7 +1,8 @@
 import ./district { Class, Edition }
 import ./plan
-import ./samples { cheapest_by_brute_force, first_choices, random_district }
+import ./samples { first_choices, random_district }
 import ./second_solver { Score, best_score }
+import ./slow_solvers { cheapest_by_brute_force }
 
 type SchoolCount = Int where 1 <= it <= 3
 type ClassCount = Int where 0 <= it <= 6

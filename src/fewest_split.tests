@@ -2,10 +2,11 @@ import random
 import ./district { Class, Edition }
 import ./planner { make_plan }
 import ./samples {
-  least_cost, with_more_students, in_pairs, random_district, settled_district, with_trip_charge,
-  two_schools, with_teachers, with_trip_charges,
+  in_pairs, random_district, settled_district, two_schools, with_more_students, with_teachers,
+  with_trip_charge, with_trip_charges,
 }
 import ./second_solver { best_score_together, joinable_teachers }
+import ./slow_solvers { least_cost }
 
 fn find_within(district: District, cents: Int, effort: Effort) -> List<Delivery> {
   (leaders, start) = (teachers.leaders(district), outlines.of_plan(district, []))

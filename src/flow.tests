@@ -1,5 +1,6 @@
 import random
-import ./samples { least_cost, random_district, two_schools }
+import ./samples { random_district, two_schools }
+import ./slow_solvers { least_cost }
 
 test "a school buys what it lacks, unless it's joined to one that has it" {
   district = two_schools()

@@ -2,11 +2,11 @@ import random
 import ./district { Class, Edition }
 import ./plan { Source }
 import ./samples {
-  among_settled, without_settled, cheapest_by_brute_force, deliver, good_plan,
-  least_without_shipping, random_district, random_valid_plan, settled_district, two_schools,
-  with_more_students, with_trip_charge, with_trip_charges,
+  among_settled, deliver, good_plan, random_district, random_valid_plan, settled_district,
+  two_schools, with_more_students, with_trip_charge, with_trip_charges,
 }
 import ./second_solver { best_score, best_score_with_trips }
+import ./slow_solvers { cheapest_by_brute_force, least_without_shipping, without_settled }
 
 type SchoolCount = Int where 1 <= it <= 4
 type ClassCount = Int where 0 <= it <= 5

@@ -1,5 +1,6 @@
 import random
-import ./samples { least_cost, random_district, two_schools }
+import ./samples { random_district, two_schools }
+import ./slow_solvers { least_cost }
 
 type SchoolCount = Int where 1 <= it <= 7
 

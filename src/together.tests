@@ -2,11 +2,11 @@ import ./bundles { Merger }
 import ./district { Class, Edition }
 import ./planner { make_plan }
 import ./samples {
-  among_settled, without_settled, deliver, least_without_shipping, random_district,
-  random_valid_plan, settled_district, two_schools, with_more_students, with_teachers,
-  with_trip_charge, with_trip_charges,
+  among_settled, deliver, random_district, random_valid_plan, settled_district, two_schools,
+  with_more_students, with_teachers, with_trip_charge, with_trip_charges,
 }
 import ./second_solver { best_score_together, best_score_with_trips, joinable_teachers }
+import ./slow_solvers { least_without_shipping, without_settled }
 
 fn cost_of(district: District, deliveries: [Delivery]) -> Int {
   plan.cost(district, deliveries).total()
