@@ -1,13 +1,9 @@
-import ./samples { settled_district, with_more_students }
+import ./samples { first_editions, settled_district, with_more_students }
 import ./slow_solvers { least_without_shipping }
 
 type EditionCount = Int where 1 <= it <= 5
 type FewChoices = Int where 0 <= it <= 6
 type ManyChoices = Int where 13 <= it <= 40
-
-fn first_editions(district: District) -> List<Size> {
-  district.classes.map(class => class.accepts[0])
-}
 
 // What's bought if each class has to have just this edition.
 fn bill_for(district: District, editions: [Size]) -> (Int, Int) {

@@ -1,13 +1,12 @@
 import ./draft { Draft }
 import ./exhaustive
 import ./plan
-import ./samples { first_choices, random_district }
+import ./samples { first_editions, random_district }
 
 fn annealed(district: District, budget: Int) -> Draft {
-  var draft = Draft(district)
-  draft.choose_all(first_choices(district))
-  improve(district, edit draft, budget)
-  draft
+  var drafted = draft.of(district, first_editions(district))
+  improve(district, edit drafted, budget)
+  drafted
 }
 
 type ClassCount = Int where 0 <= it <= 20
@@ -18,17 +17,17 @@ test "a short run leaves a valid plan that's no worse" (
   budget: u16,
 ) {
   district = random_district(seed, 4, classes)
-  draft = annealed(district, budget)
-  expect plan.faults(district, draft.deliveries()) == []
-  expect draft.weight() <= annealed(district, 0).weight()
+  drafted = annealed(district, budget)
+  expect plan.faults(district, drafted.deliveries()) == []
+  expect drafted.weight() <= annealed(district, 0).weight()
 }
 
 test "it finds the best plan for these small districts" {
   district = random_district(each(0..20), 4, 14)
-  var draft = annealed(district, 3_000_000)
-  found = draft.weight()
-  expect exhaustive.improve(edit draft, 1_000_000_000)
-  expect found == draft.weight()
+  var drafted = annealed(district, 3_000_000)
+  found = drafted.weight()
+  expect exhaustive.improve(edit drafted, 1_000_000_000)
+  expect found == drafted.weight()
 }
 
 // The stock is exactly what one hidden choice needs, so the best plan weighs nothing. A district of

@@ -1,16 +1,11 @@
-import ./samples { random_district, with_trip_charges }
-import ./second_solver { Score, best_score_with_trips }
 import ./plan
+import ./samples { first_editions, first_outline, random_district, with_trip_charges }
+import ./second_solver { Score, best_score_with_trips }
 
 fn lightest_draft(district: District) -> Draft {
-  var lightest = draft.of(district, district.classes.map(class => class.accepts[0]))
+  var lightest = draft.of(district, first_editions(district))
   expect exhaustive.improve(edit lightest, 1_000_000_000)
   lightest
-}
-
-// It starts from a poor plan, since a good one would hide a wrong bound.
-fn poor_outline(district: District) -> Outline {
-  Outline { editions: district.classes.map(class => class.accepts[0]), trips: [] }
 }
 
 fn score_of(district: District, outline: Outline) -> Score {
@@ -22,6 +17,7 @@ fn score_of(district: District, outline: Outline) -> Score {
 type SchoolCount = Int where 1 <= it <= 4
 type ClassCount = Int where 0 <= it <= 8
 
+// It starts from a poor plan, since a good one would hide a wrong bound.
 test "it finds the cheapest plan, and of those the one that moves the fewest copies" (
   seed: u32,
   schools: SchoolCount,
@@ -29,14 +25,14 @@ test "it finds the cheapest plan, and of those the one that moves the fewest cop
 ) {
   set_time_limit(120s)
   district = with_trip_charges(random_district(seed, schools, classes), seed)
-  var best = poor_outline(district)
+  var best = first_outline(district)
   expect improve(lightest_draft(district), edit best, 1_000_000_000) is not none
   expect score_of(district, best) == best_score_with_trips(district)
 }
 
 test "when it runs out of work it says so, and leaves a plan that's no worse" {
   district = samples.with_trip_charge(random_district(1, 8, 16), 20)
-  var best = poor_outline(district)
+  var best = first_outline(district)
   expect improve(lightest_draft(district), edit best, each(0, 100_000, 1_000_000)) is none
-  expect score_of(district, best) <= score_of(district, poor_outline(district))
+  expect score_of(district, best) <= score_of(district, first_outline(district))
 }

@@ -1,10 +1,8 @@
-import ./samples { first_choices, random_district, two_schools, with_trip_charge }
+import ./samples { first_editions, random_district, two_schools, with_trip_charge }
 import ./second_solver { best_score }
 
 fn confirms(district: District, cost: Int) -> Bool {
-  var draft = Draft(district)
-  draft.choose_all(first_choices(district))
-  confirm(district, draft, cost)
+  confirm(district, draft.of(district, first_editions(district)), cost)
 }
 
 expect confirms(two_schools(), 9500) and not confirms(two_schools(), 9501)

@@ -1,4 +1,4 @@
-import ./samples { first_choices, good_plan, random_district, two_schools }
+import ./samples { first_editions, good_plan, random_district, two_schools }
 
 test "a draft becomes deliveries" {
   district = two_schools()
@@ -11,8 +11,7 @@ test "a draft becomes deliveries" {
 
 test "a complete draft is a valid plan, with no copy to spare in any class" (seed: u32) {
   district = random_district(seed, 4, 12)
-  var draft = Draft(district)
-  draft.choose_all(first_choices(district))
+  draft = of(district, first_editions(district))
   deliveries = draft.deliveries()
   expect plan.faults(district, deliveries) == []
   expect deliveries.sum(delivery => delivery.copies) == district.students()
@@ -24,10 +23,9 @@ type ClassOfTwelve = Int where 0 <= it < 12
 
 test "a trade is the same as two changes" (seed: u32, one: ClassOfTwelve, other: ClassOfTwelve) {
   district = random_district(seed, 2, 12)
-  var traded = Draft(district), changed = Draft(district), editions = first_choices(district)
-  traded.choose_all(editions)
+  var editions = first_editions(district), traded = of(district, editions)
   traded.trade(one, other)
   editions.swap(one, other)
-  changed.choose_all(editions)
+  changed = of(district, editions)
   expect traded.editions == changed.editions and traded.weight() == changed.weight()
 }

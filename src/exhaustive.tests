@@ -1,6 +1,6 @@
 import ./district { Class, Edition }
 import ./plan
-import ./samples { first_choices, random_district }
+import ./samples { first_editions, random_district }
 import ./second_solver { Score, best_score }
 import ./slow_solvers { cheapest_by_brute_force }
 
@@ -9,11 +9,10 @@ type ClassCount = Int where 0 <= it <= 6
 
 test "it finds the cheapest plan" (seed: u32, schools: SchoolCount, classes: ClassCount) {
   district = random_district(seed, schools, classes)
-  var draft = Draft(district)
-  draft.choose_all(first_choices(district))
-  expect improve(edit draft, 1_000_000_000)
-  expect plan.faults(district, draft.deliveries()) == []
-  expect plan.cost(district, draft.deliveries()).total() == cheapest_by_brute_force(district)
+  var drafted = draft.of(district, first_editions(district))
+  expect improve(edit drafted, 1_000_000_000)
+  expect plan.faults(district, drafted.deliveries()) == []
+  expect plan.cost(district, drafted.deliveries()).total() == cheapest_by_brute_force(district)
 }
 
 test "the second solver agrees with brute force" (
@@ -27,10 +26,9 @@ test "the second solver agrees with brute force" (
 
 // No annealing comes first, since it would usually find the best plan and so hide a wrong bound.
 fn score_after_search(district: District) -> Score {
-  var draft = Draft(district)
-  draft.choose_all(first_choices(district))
-  expect improve(edit draft, 1_000_000_000)
-  deliveries = draft.deliveries()
+  var drafted = draft.of(district, first_editions(district))
+  expect improve(edit drafted, 1_000_000_000)
+  deliveries = drafted.deliveries()
   expect plan.faults(district, deliveries) == []
   moved = deliveries.filter(each => each.source != :school(district.classes[each.class].school))
   (plan.cost(district, deliveries).total(), moved.sum(each => each.copies))
@@ -75,9 +73,8 @@ test "it finds the best plan for 20 classes that all have a choice, where books 
 
 test "when it runs out of work it says so, and leaves a plan that's no worse" {
   district = random_district(1, 6, 40)
-  var draft = Draft(district)
-  draft.choose_all(first_choices(district))
-  before = draft.weight()
-  expect not improve(edit draft, each(0, 1000, 100_000))
-  expect plan.faults(district, draft.deliveries()) == [] and draft.weight() <= before
+  var drafted = draft.of(district, first_editions(district))
+  before = drafted.weight()
+  expect not improve(edit drafted, each(0, 1000, 100_000))
+  expect plan.faults(district, drafted.deliveries()) == [] and drafted.weight() <= before
 }

@@ -1,14 +1,10 @@
 import ./district { Class, Edition }
-import ./samples { random_district, with_trip_charge, with_trip_charges }
-import ./second_solver { best_score_with_trips }
 import ./plan
-
-fn without_trips(district: District) -> Outline {
-  Outline { editions: district.classes.map(class => class.accepts[0]), trips: [] }
-}
+import ./samples { first_outline, random_district, with_trip_charge, with_trip_charges }
+import ./second_solver { best_score_with_trips }
 
 fn cost_after(district: District, budget: Int) -> Int {
-  outline = improve(district, without_trips(district), budget)
+  outline = improve(district, first_outline(district), budget)
   deliveries = routing.without_losses(district, outline).deliveries()
   expect plan.faults(district, deliveries) == []
   plan.cost(district, deliveries).total()

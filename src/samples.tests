@@ -2,6 +2,7 @@
 import random
 import ./district { Class, District, Edition }
 import ./inventory { Condition, Dollars, Freight, Inventory, School, Stack }
+import ./outlines { Outline }
 import ./plan { Batch, Delivery, Source }
 
 // North has spare copies of the old edition, and South is short of the new one.
@@ -285,6 +286,11 @@ pub fn random_inventory(seed: u32) -> Inventory {
 }
 
 // Gives each class the first edition that its teacher accepts.
-pub fn first_choices(district: District) -> List<Size?> {
-  district.classes.map(class => class.accepts.first())
+pub fn first_editions(district: District) -> List<Size> {
+  district.classes.map(class => class.accepts[0])
+}
+
+// Those editions, with no trips. It's a poor start for a search.
+pub fn first_outline(district: District) -> Outline {
+  Outline { editions: first_editions(district), trips: [] }
 }

@@ -1,14 +1,13 @@
 import random
-import ./draft { Draft }
-import ./samples { first_choices, random_district }
+import ./draft
+import ./samples { first_editions, random_district }
 
 type SchoolCount = Int where 1 <= it <= 5
 
 // Makes the same random changes and trades to a sketch and a draft. Returns their weights.
 fn weights_after_changes(district: District, seed: u32) -> (Int, Int) {
-  var rng = random.new(seed), draft = Draft(district)
-  draft.choose_all(first_choices(district))
-  var rough = Sketch(district, draft.all())
+  var rng = random.new(seed), exact = draft.of(district, first_editions(district))
+  var rough = Sketch(district, exact.all())
   for _ in 0..10 {
     (class, other) = (rng.below(district.classes.size), rng.below(district.classes.size))
     edition = rng.below(3)
@@ -19,12 +18,12 @@ fn weights_after_changes(district: District, seed: u32) -> (Int, Int) {
     expect rough.weight() >= lower_bound
 
     rough.trade(class, other)
-    draft.choose(class, edition)
-    draft.trade(class, other)
+    exact.choose(class, edition)
+    exact.trade(class, other)
   }
 
-  expect rough.all() == draft.all()
-  (rough.weight(), draft.weight())
+  expect rough.all() == exact.all()
+  (rough.weight(), exact.weight())
 }
 
 test "a sketch never weighs more than the draft" (seed: u32, schools: SchoolCount) {
