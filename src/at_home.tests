@@ -2,11 +2,11 @@ import ./bundles { Merger }
 import ./district { Class }
 import ./planner
 import ./samples { in_pairs, settled_district, two_schools, with_trip_charges }
-import ./second_solver { joinable_teachers }
+import ./second_solver { joinable_teachers, subset }
 import ./slow_solvers { least_without_shipping }
 
 // Each teacher has two classes at North, of these sizes. South has no books.
-fn north(stock: List<Size>, sizes: List<(Int, Int)>) -> District {
+fn one_stocked_school(stock: List<Size>, sizes: List<(Int, Int)>) -> District {
   var classes = List<Class>()
   for teacher, (first, second) in sizes {
     for students in [first, second] {
@@ -24,7 +24,7 @@ fn north(stock: List<Size>, sizes: List<(Int, Int)>) -> District {
 }
 
 test "only the teacher who doesn't fit is split" {
-  district = north([41, 40], [(10, 10), (21, 30), (5, 5)])
+  district = one_stocked_school([41, 40], [(10, 10), (21, 30), (5, 5)])
   answer = planner.make_plan(district, [], each(0, 1))
   expect teachers.split_by(district, answer.deliveries) == [2]
   expect plan.copies_moved(district, answer.deliveries) == 0
@@ -54,7 +54,7 @@ test "where nothing may move, schools with up to four teachers each split the fe
   (leaders, joinable) = (teachers.leaders(district), joinable_teachers(district))
   var fewest = joinable.size
   for set in 0..1 << joinable.size {
-    kept = joinable.filter(teacher => (set >> (joinable.find(teacher) else 0)) & 1 == 1)
+    kept = subset(joinable, set)
     if least_without_shipping(Merger(district, teachers.only(leaders, kept)).merged).1 == 0 {
       fewest = min(fewest, joinable.size - kept.size)
     }

@@ -1,4 +1,4 @@
-import ./plan
+import ./checks { score_of }
 import ./samples { first_editions, first_outline, random_district, with_trip_charges }
 import ./second_solver { Score, best_score_with_trips }
 
@@ -8,10 +8,8 @@ fn lightest_draft(district: District) -> Draft {
   lightest
 }
 
-fn score_of(district: District, outline: Outline) -> Score {
-  deliveries = routing.without_losses(district, outline).deliveries()
-  moved = deliveries.filter(each => each.source != :school(district.classes[each.class].school))
-  (plan.cost(district, deliveries).total(), moved.sum(each => each.copies))
+fn outline_score(district: District, outline: Outline) -> Score {
+  score_of(district, routing.without_losses(district, outline).deliveries())
 }
 
 type SchoolCount = Int where 1 <= it <= 4
@@ -27,12 +25,12 @@ test "it finds the cheapest plan, and of those the one that moves the fewest cop
   district = with_trip_charges(random_district(seed, schools, classes), seed)
   var best = first_outline(district)
   expect improve(lightest_draft(district), edit best, 1_000_000_000) is not none
-  expect score_of(district, best) == best_score_with_trips(district)
+  expect outline_score(district, best) == best_score_with_trips(district)
 }
 
 test "when it runs out of work it says so, and leaves a plan that's no worse" {
   district = samples.with_trip_charge(random_district(1, 8, 16), 20)
   var best = first_outline(district)
   expect improve(lightest_draft(district), edit best, each(0, 100_000, 1_000_000)) is none
-  expect score_of(district, best) <= score_of(district, first_outline(district))
+  expect outline_score(district, best) <= outline_score(district, first_outline(district))
 }

@@ -1,3 +1,4 @@
+import ./checks { score_of }
 import ./district { Class, Edition }
 import ./plan
 import ./samples { first_editions, random_district }
@@ -30,8 +31,7 @@ fn score_after_search(district: District) -> Score {
   expect improve(edit drafted, 1_000_000_000)
   deliveries = drafted.deliveries()
   expect plan.faults(district, deliveries) == []
-  moved = deliveries.filter(each => each.source != :school(district.classes[each.class].school))
-  (plan.cost(district, deliveries).total(), moved.sum(each => each.copies))
+  score_of(district, deliveries)
 }
 
 type MoreSchools = Int where 1 <= it <= 6

@@ -1,11 +1,12 @@
 import random
+import ./checks { score_of }
 import ./district { Class, Edition }
 import ./planner { make_plan }
 import ./samples {
   in_pairs, random_district, settled_district, two_schools, with_more_students, with_teachers,
   with_trip_charge, with_trip_charges,
 }
-import ./second_solver { best_score_together, joinable_teachers }
+import ./second_solver { best_score_together, joinable_teachers, subset }
 import ./slow_solvers { least_cost }
 
 fn find_within(district: District, cents: Int, effort: Effort) -> List<Delivery> {
@@ -33,18 +34,16 @@ test "a small district splits the fewest teachers, and then costs the least" (
   found = find_within(district, most, 30)
 
   joinable = joinable_teachers(district)
-  var least = (Int.max_value(), 0, 0)
+  var least = (Int.max_value(), (0, 0))
   for set in 0..1 << joinable.size {
-    kept = joinable.filter(teacher => (set >> (joinable.find(teacher) else 0)) & 1 == 1)
+    kept = subset(joinable, set)
     (cents, moved) = best_score_together(district, kept)
     if cents <= most {
-      least = min(least, (joinable.size - kept.size, cents, moved))
+      least = min(least, (joinable.size - kept.size, (cents, moved)))
     }
   }
 
-  cost = plan.cost(district, found).total()
-  expect (teachers.split_by(district, found).size, cost, plan.copies_moved(district, found))
-    == least
+  expect (teachers.split_by(district, found).size, score_of(district, found)) == least
 }
 
 // Every school is a copy short for its second class, and gets it for $1 from the last. Keeping its

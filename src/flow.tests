@@ -1,6 +1,6 @@
 import random
+import ./checks { expect_cheapest_shipments }
 import ./samples { random_district, two_schools }
-import ./slow_solvers { least_cost }
 
 test "a school buys what it lacks, unless it's joined to one that has it" {
   district = two_schools()
@@ -57,18 +57,7 @@ test "after any changes, the shipments are as cheap as the library's" (
     }
 
     joined = District { ..district, transfer_prices: prices }
-    var cost = 0, moved = 0, given = List.filled(count, 0)
-    for taker in 0..count {
-      expect flow.sources(taker).sum(((_, copies)) => copies) == demand[taker]
-      for (source, copies) in flow.sources(taker) {
-        cost += copies * plan.price(joined, 0, source, taker)
-        if source != :school(taker) { moved += copies }
-        if source is :school(giver) { given[giver] += copies }
-      }
-    }
-
-    expect every giver in 0..count { given[giver] <= district.usable[giver][0] }
-    expect cost == least_cost(joined, 0, demand)
-    expect flow.weight == cost * supply.weight_of_a_cent(district) + moved
+    sources = List.filled_by(count, taker => flow.sources(taker))
+    expect_cheapest_shipments(joined, demand, sources, flow.weight)
   }
 }

@@ -1,4 +1,7 @@
-import ./samples { deliver, good_plan, two_schools, with_trip_charge }
+import ./checks { score_of }
+import ./samples {
+  deliver, good_plan, random_district, random_valid_plan, two_schools, with_trip_charge,
+}
 
 // The faults of the good plan, once its purchase is replaced.
 fn faults_with(replacement: [Delivery]) -> List<Fault> {
@@ -46,4 +49,10 @@ test "a plan that names something unknown doesn't fit" {
   expect fits(two_schools(), good_plan())
   unknown = each(deliver(2, 0, :bought, 1), deliver(0, 2, :bought, 1), deliver(0, 0, :school(2), 1))
   expect not fits(two_schools(), [unknown])
+}
+
+test "the copies that move are those that are sent or bought" (seed: u32) {
+  district = random_district(seed, 4, 12)
+  deliveries = random_valid_plan(district, seed)
+  expect copies_moved(district, deliveries) == score_of(district, deliveries).1
 }

@@ -1,4 +1,5 @@
 import random
+import ./checks { score_of }
 import ./district { Class, Edition }
 import ./plan { Source }
 import ./samples {
@@ -245,9 +246,8 @@ test "with trips, a small district gets the cheapest plan, and moves the fewest 
   set_time_limit(120s)
   district = with_trip_charges(random_district(seed, schools, classes), seed)
   answer = make_plan(district, [], 5)
-  moved = answer.deliveries.sum(each => if is_at_home(district, each) { 0 } else { each.copies })
   expect answer.is_cheapest
-  expect (plan.cost(district, answer.deliveries).total(), moved) == best_score_with_trips(district)
+  expect score_of(district, answer.deliveries) == best_score_with_trips(district)
 }
 
 test "it costs no more than the cheapest plan that leaves the settled schools alone" (

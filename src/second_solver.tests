@@ -61,6 +61,11 @@ pub fn joinable_teachers(district: District) -> List<Size> {
   })
 }
 
+// The teachers whose bits are set in the number `set`.
+pub fn subset(teachers: [Size], set: Int) -> List<Size> {
+  teachers.filter(teacher => (set >> (teachers.find(teacher) else 0)) & 1 == 1)
+}
+
 // The classes that have this one's teacher.
 fn classes_with(district: District, class: Size) -> List<Size> {
   own = district.classes[class]

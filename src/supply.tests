@@ -1,6 +1,6 @@
 import random
+import ./checks { expect_cheapest_shipments }
 import ./samples { random_district, two_schools }
-import ./slow_solvers { least_cost }
 
 type SchoolCount = Int where 1 <= it <= 7
 
@@ -33,19 +33,8 @@ test "after any changes, the shipments are as cheap as the library's" (
     supply.change_demand(school, change)
     demand[school] += change
 
-    var cost = 0, moved = 0, given = List.filled(count, 0)
-    for taker in 0..count {
-      expect supply.sources(taker).sum(((_, copies)) => copies) == demand[taker]
-      for (source, copies) in supply.sources(taker) {
-        cost += copies * plan.price(district, 0, source, taker)
-        if source != :school(taker) { moved += copies }
-        if source is :school(giver) { given[giver] += copies }
-      }
-    }
-
-    expect every giver in 0..count { given[giver] <= district.usable[giver][0] }
-    expect cost == least_cost(district, 0, demand)
-    expect supply.weight == cost * weight_of_a_cent(district) + moved
+    sources = List.filled_by(count, taker => supply.sources(taker))
+    expect_cheapest_shipments(district, demand, sources, supply.weight)
     expect supply.weight >= lower_bound
   }
 }

@@ -1,4 +1,5 @@
 import ./bundles { Merger }
+import ./checks { score_of }
 import ./district { Class, Edition }
 import ./planner { make_plan }
 import ./samples {
@@ -111,7 +112,7 @@ test "a small district gets the cheapest plan that keeps classes together, if th
   }
 
   answer = make_plan(district, old_plan, 5)
-  score = (cost_of(district, answer.deliveries), plan.copies_moved(district, answer.deliveries))
+  score = score_of(district, answer.deliveries)
   joinable = joinable_teachers(district)
   split = teachers.split_by(district, answer.deliveries).filter(first => joinable.has(first))
   best = best_score_together(district, joinable)
