@@ -3,41 +3,18 @@
 import copy
 import itertools
 import sys
-import time
 
 sys.dont_write_bytecode = True
-from audit import EDITIONS, audit, make_district, run, with_teachers, with_trips
-from settled import exact_fits, settled
-
-
-def with_few_choices(district, count):
-    """Only the first `count` classes have a choice of editions."""
-    classes = [class_ for school in district["schools"] for class_ in school["classes"]]
-    for position, class_ in enumerate(classes):
-        class_["accepts"] = list(EDITIONS) if position < count else [list(EDITIONS)[position % 3]]
-    return district
-
-
-def with_plenty(district):
-    """Every school has enough of every edition for all of its classes."""
-    for school in district["schools"]:
-        students = sum(class_["students"] for class_ in school["classes"])
-        school["books"] = [{"edition": edition, "condition": "good", "copies": students} for edition in EDITIONS]
-    return district
+from support.auditor import audit
+from support.runner import timed_run
+from support.samples import exact_fits, make_district, settled, with_few_choices, with_plenty, with_teachers, with_trips
 
 
 def check_is_quick(district):
     """It should take about a second at the usual effort. The limit allows for a busy machine."""
-    start = time.monotonic()
-    report = run(district)
-    seconds = time.monotonic() - start
+    report, seconds = timed_run(district)
     assert seconds < 15, f"{len(district['schools'])} schools with little to decide took {seconds:.0f} s"
     audit(district, report)
-
-
-def timed_run(district):
-    start = time.monotonic()
-    return run(district), time.monotonic() - start
 
 
 def check_is_as_quick(district, name_teachers):
@@ -70,8 +47,13 @@ def check_any_teachers_are_quick():
             check_is_as_quick(district, lambda schools: with_teachers({"schools": schools[:named]}))
 
 
-check_one_teacher_is_quick()
-check_any_teachers_are_quick()
-check_is_quick(with_plenty(make_district(1, 400, 1.02)))
-for seed, (count, copies_per_student) in enumerate(itertools.product((0, 1, 4), (0.9, 1.02, 2.5))):
-    check_is_quick(with_few_choices(make_district(seed, 400, copies_per_student), count))
+def main():
+    check_one_teacher_is_quick()
+    check_any_teachers_are_quick()
+    check_is_quick(with_plenty(make_district(1, 400, 1.02)))
+    for seed, (count, copies_per_student) in enumerate(itertools.product((0, 1, 4), (0.9, 1.02, 2.5))):
+        check_is_quick(with_few_choices(make_district(seed, 400, copies_per_student), count))
+
+
+if __name__ == "__main__":
+    main()

@@ -4,19 +4,18 @@
 Given a number of schools, and any options for the program, it only audits districts of that size.
 """
 import sys
-import time
 
 sys.dont_write_bytecode = True
-from audit import audit, by_teacher, common_editions, is_split, make_district, number, run, tables_of, with_teachers, with_trips
+from support.auditor import audit, by_teacher, common_editions, is_split, number, tables_of
+from support.runner import run, timed_run
+from support.samples import make_district, with_teachers, with_trips
 
 CONFIRMED = "\nNo valid plan that keeps teachers' classes together costs less.\n"
 
 
-def check(district, *options):
-    """Returns the report, and the share of the teachers with an edition in common who are split."""
-    start = time.monotonic()
-    report = run(district, *options)
-    seconds = time.monotonic() - start
+def run_for_splits(district, *options):
+    """Audits the report. Returns it, and the share of the teachers with an edition in common who are split."""
+    report, seconds = timed_run(district, *options)
     cost, _, _ = audit(district, report)
     classes = [(school["name"], class_) for school in district["schools"] for class_ in school["classes"]]
     teachers = by_teacher(classes, tables_of(report)["Classes"]).values()
@@ -32,11 +31,11 @@ def check_size(school_count, *options):
 
     # Where books are scarce, the old plan isn't valid and going without shipping is dear.
     for scarce in district(1.02), with_trips(district(1.02)):
-        assert check(scarce, *options)[1] == 0, "a teacher is split, though no rule is in the way"
+        assert run_for_splits(scarce, *options)[1] == 0, "a teacher is split, though no rule is in the way"
 
     # Where they're plentiful, the old plan is valid and cheap. Ignoring teachers splits most of them.
     for plentiful in district(2.5), with_trips(district(2.5)):
-        assert 0 < check(plentiful, *options)[1] < 0.4
+        assert 0 < run_for_splits(plentiful, *options)[1] < 0.4
 
 
 def split_teachers(report):
@@ -69,7 +68,7 @@ def check_one_too_dear():
 def check_few_schools():
     """Each of these has over four joinable teachers, and one has to be split."""
     for seed, school_count in (149, 5), (731, 6):
-        report, _ = check(with_trips(with_teachers(make_district(seed, school_count, 1.02, (0, 0), (2, 6)), seed)))
+        report, _ = run_for_splits(with_trips(with_teachers(make_district(seed, school_count, 1.02, (0, 0), (2, 6)), seed)))
         assert len(split_teachers(report)) == 1, split_teachers(report)
 
 
@@ -89,7 +88,7 @@ def main():
         for school in district["schools"]:
             for class_ in school["classes"]:
                 class_.update(teacher="Evans", accepts=["2011", "2016", "2022"])
-        report, _ = check(with_trips(district) if seed % 2 else district)
+        report, _ = run_for_splits(with_trips(district) if seed % 2 else district)
         assert CONFIRMED in report, f"district {seed} isn't confirmed"
 
 

@@ -5,16 +5,12 @@ Given a number of schools, and any options for the program, it only times a dist
 """
 import json
 import sys
-import time
 from pathlib import Path
 
 sys.dont_write_bytecode = True
-from audit import audit, make_district, number, row_of_costs, run, tables_of, trip_charges, with_one_edition, with_trips
-
-
-def timed_run(district, *options):
-    start = time.monotonic()
-    return run(district, *options), time.monotonic() - start
+from support.auditor import audit, number, row_of_costs, tables_of, trip_charges
+from support.runner import run, timed_run
+from support.samples import make_district, with_one_edition, with_trips
 
 
 def cost_with_trips_paid(district, report):
