@@ -6,7 +6,7 @@ Given a number of schools, and any options for the program, it only audits distr
 import sys
 
 sys.dont_write_bytecode = True
-from support.auditor import audit, by_teacher, common_editions, is_split, number, tables_of
+from support.auditor import audit, by_teacher, classes_of, common_editions, is_split, number, tables_of
 from support.runner import run, timed_run
 from support.samples import make_district, with_teachers, with_trips
 
@@ -17,8 +17,7 @@ def run_for_splits(district, *options):
     """Audits the report. Returns it, and the share of the teachers with an edition in common who are split."""
     report, seconds = timed_run(district, *options)
     cost, _, _ = audit(district, report)
-    classes = [(school["name"], class_) for school in district["schools"] for class_ in school["classes"]]
-    teachers = by_teacher(classes, tables_of(report)["Classes"]).values()
+    teachers = by_teacher(classes_of(district), tables_of(report)["Classes"]).values()
     joinable = [taught for taught in teachers if len(taught) > 1 and common_editions(taught)]
     split = sum(map(is_split, joinable))
     print(f"{len(district['schools'])} schools: {cost} cents, {split} of {len(joinable)} split, in {seconds:.1f} s")
