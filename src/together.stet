@@ -11,6 +11,7 @@ import ./outlines
 import ./plan { Delivery }
 import ./rules
 import ./search { Found }
+import ./stages
 import ./teachers
 
 pub fn run(
@@ -25,7 +26,7 @@ pub fn run(
 
   // Where no book may move, no time is spent on ways of moving them for a teacher.
   claim if unshipped.lacks_nothing() and rules.has_joinable_teacher(district) {
-    search.run never called
+    search.run never called and stages.run never called
   }
 
   // No joinable teacher is split, unless the plan that was found for keeping them all breaks a
