@@ -178,6 +178,7 @@ pub fn cost(district: District, plan: [Delivery]) -> Cost {
   claim result.shipping + result.purchases == rules.cost_by_copy(district, plan)
   claim result.trips == rules.cost_of_trips(district, plan)
   claim result.purchases == rules.cost_of_purchases(district, plan)
+  claim result.shipping + result.trips + result.purchases >= 0
 
   var bill = Cost {}
   for delivery in plan {
